@@ -1,0 +1,3 @@
+# Keep the Freighter Level
+
+A tramp shipping game, served over HTTP. SPEC.md describes it.
