@@ -1,0 +1,29 @@
+// The one class of freighter that everyone sails: a box of six equal sections. From the stern,
+// they're the engine room, holds 4 to 1, and the bow.
+
+pub const length_m = 120
+pub const beam_m = 16
+pub const section_count = 6
+pub const section_length_m = 20
+
+// The seawater, at 1.025 t/m³, that she displaces with each metre of draught.
+pub const tons_per_metre = 1968
+
+pub type Section = Int where 0 <= it < section_count
+
+// Where a weight acts. It's spread evenly along its section. `across_m` is to starboard of the
+// centreline, and `height_cm` is above the keel.
+pub data Place { section: Section, across_m: Int, height_cm: Int }
+
+// The empty ship's weight in each section.
+pub const light_tons: [Int; section_count] = [1000, 500, 500, 500, 500, 600]
+pub const light_height_cm = 700
+
+// Two tanks lie side by side under the engine room, and are drawn on evenly.
+pub const fuel_capacity = 450
+pub const fuel_place = Place { section: 0, across_m: 0, height_cm: 75 }
+
+// One of them is always being drawn on, so they count as slack at any level.
+pub const fuel_free_surface_tm = 1620
+
+pub type Fuel = Int where 0 <= it <= fuel_capacity
