@@ -3,15 +3,15 @@ import json { Json }
 
 pub type Metres = Decimal(2)
 
-// `depth` is the deepest draught that the port takes. `east` and `north` place it on the chart, in
-// hours of steaming.
-pub table Port | title: Str     | depth: Metres | east: Int | north: Int {
-  saltwick     | "Saltwick"     | 8.00          | 40        | 40
-  cinder_quay  | "Cinder Quay"  | 8.00          | 0         | 30
-  larkmouth    | "Larkmouth"    | 6.00          | 30        | 78
-  port_amber   | "Port Amber"   | 7.20          | 74        | 60
-  tern_shoals  | "Tern Shoals"  | 5.00          | 78        | 18
-  old_meridian | "Old Meridian" | 6.60          | 36        | 0
+// `depth` is the deepest draught that the port takes, and `fuel_price` is in crowns a ton. `east`
+// and `north` place it on the chart, in hours of steaming.
+pub table Port | title: Str     | depth: Metres | fuel_price: Int | east: Int | north: Int {
+  saltwick     | "Saltwick"     | 8.00          | 100             | 48        | 50
+  cinder_quay  | "Cinder Quay"  | 8.00          | 70              | 0         | 38
+  larkmouth    | "Larkmouth"    | 6.00          | 120             | 36        | 98
+  port_amber   | "Port Amber"   | 7.20          | 90              | 92        | 76
+  tern_shoals  | "Tern Shoals"  | 5.00          | 150             | 94        | 22
+  old_meridian | "Old Meridian" | 6.60          | 110             | 44        | 0
 }
 
 pub Port is Json

@@ -27,3 +27,35 @@ pub const fuel_place = Place { section: 0, across_m: 0, height_cm: 75 }
 pub const fuel_free_surface_tm = 1620
 
 pub type Fuel = Int where 0 <= it <= fuel_capacity
+
+// No single weight comes near this, which is more than the whole ship displaces at her load line.
+pub type Tons = Int where 0 <= it <= 20_000
+
+// `free_surface_tm` is what a tank costs in displacement × GM while it's neither empty nor full.
+pub table Tank | section: Section | across_m: Int | height_cm: Int | capacity: Tons
+    | free_surface_tm: Int {
+  fore_peak          | 5 | 0  | 400 | 600 | 900
+  bottom_1_port      | 4 | -4 | 75  | 246 | 875
+  bottom_1_starboard | 4 | 4  | 75  | 246 | 875
+  bottom_2_port      | 3 | -4 | 75  | 246 | 875
+  bottom_2_starboard | 3 | 4  | 75  | 246 | 875
+  bottom_3_port      | 2 | -4 | 75  | 246 | 875
+  bottom_3_starboard | 2 | 4  | 75  | 246 | 875
+  bottom_4_port      | 1 | -4 | 75  | 246 | 875
+  bottom_4_starboard | 1 | 4  | 75  | 246 | 875
+  aft_peak           | 0 | 0  | 500 | 400 | 600
+}
+
+// These let a tank be a key in a JSON object.
+pub Tank is Shown {
+  fn text(self) -> Text { copy @name }
+}
+
+pub Tank is FromText {
+  misfit = "must be the name of a ballast tank"
+  fn read(text: Str) -> Tank? { Tank.from_name(text) }
+}
+
+pub fn Tank.place(self) -> Place {
+  Place { section: @section, across_m: @across_m, height_cm: @height_cm }
+}

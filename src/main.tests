@@ -39,6 +39,25 @@ test "a player has one ship, which survives a crash" with scenarios {
   })
 }
 
+test "ballast and fuel change how she floats" with scenarios {
+  with_server(() => {
+    ann = captain("ann")
+    expect ann.get("/ship").json_at("figures.trim_m") == "1.78"
+
+    // 600 tons, 50 m forward of amidships, turns her by 1.52 m.
+    ballasted = ann.put("/ship/ballast", `{"tanks":{"fore_peak":600}}`)
+    expect ballasted.json_at("figures.trim_m") == "0.26"
+    expect ann.put("/ship/fuel", `{"tons":400}`).int_at("fuel_bills") == 10_000
+
+    for tanks in [`{"fore_peak":601}`, `{"fore_peak":-1}`, `{"bilge":1}`] {
+      expect ann.put("/ship/ballast", "\{\"tanks\":{tanks}}").status() == 400
+    }
+
+    expect ann.put("/ship/fuel", `{"tons":451}`).status() == 400
+    expect ann.get("/ship").int_at("figures.displacement_tons") == 3600 + 600 + 400
+  })
+}
+
 test "an old session needs the password to delete the account" with scenarios {
   with_server(() => {
     ann = captain("ann")
@@ -52,6 +71,8 @@ test "an old session needs the password to delete the account" with scenarios {
 
 fn set_up_customer(name: Str) -> Customer {
   (owner, spare) = (captain(name), log_in(name))
+  expect owner.put("/ship/ballast", `{"tanks":{"fore_peak":100,"aft_peak":10}}`).status() == 200
+  expect owner.put("/ship/fuel", `{"tons":320}`).status() == 200
   Customer { people: [owner], leavers: [(spare, spare.new_request("POST", "/logout", ""))] }
 }
 

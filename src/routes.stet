@@ -2,13 +2,17 @@
 import json { Json }
 import server/http { Created, Request, Response, SignedIn }
 import server/verbs { Verbs }
-import ./ship { ShipName }
+import ./hull { Fuel }
+import ./lading { Ballast }
+import ./ship { Ship, ShipName }
 import ./state { database }
 import ./views
 
 pub fn add_routes(edit router: http.Router<Text>) {
   router.write("POST /ship", launch)
   router.read("GET /ship", show_ship)
+  router.write("PUT /ship/ballast", set_ballast)
+  router.write("PUT /ship/fuel", fill_fuel)
 }
 
 data NewShip is Json { name: ShipName }
@@ -21,4 +25,22 @@ fn launch(caller: SignedIn<Text>, request: Request, new: NewShip) -> Response {
 
 fn show_ship(caller: SignedIn<Text>, request: Request) -> views.ShipView {
   database.read(request, state => views.of_ship(state.ship_of(caller)))
+}
+
+fn reply_with(ship: Ship) -> Response { http.json_of(200, views.of_ship(ship)) }
+
+data BallastPlan is Json { tanks: Ballast }
+
+fn set_ballast(caller: SignedIn<Text>, request: Request, plan: BallastPlan) -> Response {
+  database.write(request, caller, (state, tx) => {
+    reply_with(state.command(tx, ship => ship.set_ballast(plan.tanks)))
+  })
+}
+
+data FuelLevel is Json { tons: Fuel }
+
+fn fill_fuel(caller: SignedIn<Text>, request: Request, level: FuelLevel) -> Response {
+  database.write(request, caller, (state, tx) => {
+    reply_with(state.command(tx, ship => ship.fill_fuel_to(level.tons)))
+  })
 }

@@ -1,12 +1,48 @@
 // One player's ship, and all that can be done with her. Nothing here reads the clock or the store.
+import error
 import server/store
 import ./chart { Port }
+import ./hull { Fuel }
+import ./lading { Ballast, Lading }
 
 pub type ShipName = Text
   where not it.is_blank() and it.char_count() <= 60, "must be 1 to 60 characters"
 
-pub type Ship { pub readonly name: ShipName, pub readonly port: Port = :saltwick }
+const starting_fuel = 300
+
+// Money is in whole crowns.
+pub type Ship {
+  pub readonly name: ShipName,
+  pub readonly port: Port = :saltwick,
+  pub readonly lading: Lading,
+  pub readonly fuel_bills: Int = 0,
+}
+
 pub Ship is store.Row
 pub Ship is Equal
 
-pub fn Ship.new(take name: ShipName) -> Ship { Ship { name } }
+pub fn Ship.new(take name: ShipName) -> Ship {
+  Ship { name, lading: Lading { fuel: starting_fuel } }
+}
+
+// ## In port
+
+pub fn Ship.set_ballast(edit self, take ballast: Ballast) {
+  for tank, tons in ballast {
+    if tons > tank.capacity {
+      fail error.bad_request("{tank} takes at most {tank.capacity} t.", code: "tank_overfilled")
+    }
+  }
+
+  @lading.ballast = ballast
+}
+
+// Fuel is bought on account, so that a player with no earnings is never stranded.
+pub fn Ship.fill_fuel_to(edit self, level: Fuel) {
+  if level < @lading.fuel {
+    fail error.conflict("She has {@lading.fuel} t, and fuel can't be sold.", code: "fuel_not_sold")
+  }
+
+  @fuel_bills += (level - @lading.fuel) * @port.fuel_price
+  @lading.fuel = level
+}

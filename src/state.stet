@@ -40,6 +40,14 @@ pub fn State.launch(edit self, tx: Tx, take name: ShipName) -> Ship {
   ship
 }
 
+// Edits the ship of the player whose change this is, and returns her as she then is.
+pub fn State.command(edit self, tx: Tx, order: fn(edit Ship) fails error.Error) -> Ship {
+  var ship = @ships.get(tx.user_id) else fail no_ship()
+  order(edit ship)
+  @ships.put(tx.user_id, ship)
+  ship
+}
+
 // Deletes the rows of a player who has left. The library calls it as that player.
 pub fn State.remove_member(edit self, edit tx: Tx, _member_id: Str) {
   State { ships: _ } = self  // A new table won't compile until it's listed here.
