@@ -15,3 +15,14 @@ pub table Port | title: Str     | depth: Metres | fuel_price: Int | east: Int | 
 }
 
 pub Port is Json
+
+pub fn hours_between(from: Port, to: Port) -> Int {
+  (east, north) = (to.east - from.east, to.north - from.north)
+  (east * east + north * north).isqrt()
+}
+
+test "every passage takes two to five days, and as long both ways" {
+  (from, to) = (each(Port.all), each(Port.all))
+  expect from == to or 48 <= hours_between(from, to) <= 120
+  expect hours_between(from, to) == hours_between(to, from)
+}

@@ -58,6 +58,18 @@ test "ballast and fuel change how she floats" with scenarios {
   })
 }
 
+test "the port has new offers each day" with scenarios {
+  with_server(() => {
+    ann = captain("ann")
+    today = ann.get("/offers")
+    expect today.int_at("offers.size") == 15
+    expect today.text_at("offers.0.id") == "saltwick-2027-03-01-1"
+    expect today.text_at("expire_at").starts_with("2027-03-02T00:00:00")
+    wait(day)
+    expect ann.get("/offers").text_at("offers.0.id") == "saltwick-2027-03-02-1"
+  })
+}
+
 test "an old session needs the password to delete the account" with scenarios {
   with_server(() => {
     ann = captain("ann")

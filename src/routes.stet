@@ -11,6 +11,7 @@ import ./views
 pub fn add_routes(edit router: http.Router<Text>) {
   router.write("POST /ship", launch)
   router.read("GET /ship", show_ship)
+  router.read("GET /offers", list_offers)
   router.write("PUT /ship/ballast", set_ballast)
   router.write("PUT /ship/fuel", fill_fuel)
 }
@@ -25,6 +26,11 @@ fn launch(caller: SignedIn<Text>, request: Request, new: NewShip) -> Response {
 
 fn show_ship(caller: SignedIn<Text>, request: Request) -> views.ShipView {
   database.read(request, state => views.of_ship(state.ship_of(caller)))
+}
+
+fn list_offers(caller: SignedIn<Text>, request: Request) -> views.OffersView {
+  now = Clock.now()
+  database.read(request, state => views.of_offers(state.offers_for(caller, now), now))
 }
 
 fn reply_with(ship: Ship) -> Response { http.json_of(200, views.of_ship(ship)) }

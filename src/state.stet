@@ -4,6 +4,7 @@ import error
 import server/http { SignedIn }
 import server/saved_state { Tx }
 import server/store
+import ./market { Offer }
 import ./ship { Ship, ShipName }
 
 pub type State { ships: store.Table<Text, Ship> = store.Table() }  // by player
@@ -28,6 +29,10 @@ fn no_ship() -> error.Error {
 
 pub fn State.ship_of(self, caller: SignedIn<Text>) -> Ship {
   @ships.get(caller.id) else fail no_ship()
+}
+
+pub fn State.offers_for(self, caller: SignedIn<Text>, now: Moment) -> List<Offer> {
+  market.offers(@ship_of(caller).port, now)
 }
 
 pub fn State.launch(edit self, tx: Tx, take name: ShipName) -> Ship {

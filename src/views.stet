@@ -2,6 +2,7 @@
 import json { Json }
 import ./chart { Port }
 import ./lading { Ballast }
+import ./market { Commodity, CubicMetres, Offer }
 import ./ship { Ship }
 import ./stability { Figures }
 
@@ -23,4 +24,25 @@ pub fn of_ship(ship: Ship) -> ShipView {
     figures: ship.lading.figures(),
     fuel_bills: ship.fuel_bills,
   }
+}
+
+pub data OfferView is Json {
+  id: Text,
+  commodity: Commodity,
+  tons: Int,
+  volume_m3: CubicMetres,
+  origin: Port,
+  destination: Port,
+  freight: Int,
+}
+
+fn of_offer(offer: Offer) -> OfferView {
+  Offer { id, commodity, tons, origin, destination, freight } = offer
+  OfferView { id, commodity, tons, volume_m3: commodity.space * tons, origin, destination, freight }
+}
+
+pub data OffersView is Json { offers: List<OfferView>, expire_at: Moment }
+
+pub fn of_offers(offers: [Offer], now: Moment) -> OffersView {
+  OffersView { offers: offers.map(of_offer), expire_at: market.next_offers_at(now) }
 }
