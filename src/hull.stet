@@ -59,3 +59,35 @@ pub Tank is FromText {
 pub fn Tank.place(self) -> Place {
   Place { section: @section, across_m: @across_m, height_cm: @height_cm }
 }
+
+pub type CubicMetres = Decimal(1)
+
+// Each hold has two lower halves, and an upper deck across its whole width. Cargo acts at the
+// middle of its space, however little of that it fills.
+pub table Hold      | section: Section | across_m: Int | height_cm: Int | capacity: CubicMetres {
+  upper_1           | 4                | 0             | 875            | 1440
+  lower_1_port      | 4                | -4            | 400            | 800
+  lower_1_starboard | 4                | 4             | 400            | 800
+  upper_2           | 3                | 0             | 875            | 1440
+  lower_2_port      | 3                | -4            | 400            | 800
+  lower_2_starboard | 3                | 4             | 400            | 800
+  upper_3           | 2                | 0             | 875            | 1440
+  lower_3_port      | 2                | -4            | 400            | 800
+  lower_3_starboard | 2                | 4             | 400            | 800
+  upper_4           | 1                | 0             | 875            | 1440
+  lower_4_port      | 1                | -4            | 400            | 800
+  lower_4_starboard | 1                | 4             | 400            | 800
+}
+
+pub Hold is Shown {
+  fn text(self) -> Text { @name }
+}
+
+pub Hold is FromText {
+  misfit = "must be the name of a hold"
+  fn read(text: Str) -> Hold? { Hold.from_name(text) }
+}
+
+pub fn Hold.place(self) -> Place {
+  Place { section: @section, across_m: @across_m, height_cm: @height_cm }
+}

@@ -1,16 +1,62 @@
 // All that's aboard a ship.
-import ./hull { Fuel, Tank, Tons }
+import error
+import ./hull { CubicMetres, Fuel, Hold, Tank, Tons }
+import ./market { Offer }
 import ./stability { Figures, Weights }
 
 // The seawater in each tank. One that isn't listed is empty.
 pub type Ballast = Map<Tank, Tons>
 
-pub data Lading { fuel: Fuel, ballast: Ballast = Map() }
+// How much of one load is in each hold.
+pub type Stowage = Map<Hold, Tons>
+
+fn stowed_tons(stowage: Stowage) -> Int { Hold.all.sum(hold => Int(stowage.get(hold) else 0)) }
+
+// An offer that has been accepted. Every ton of it has a place aboard.
+pub data Load { offer: Offer, stowage: Stowage } where stowed_tons(stowage) == offer.tons
+
+pub fn Load.stowed(take offer: Offer, take stowage: Stowage) -> Load {
+  planned = stowed_tons(stowage)
+  if planned != offer.tons {
+    fail error.bad_request(
+      "The load is {offer.tons} t, and the plan stows {planned} t.",
+      code: "tons_mismatch",
+    )
+  }
+
+  Load { offer, stowage }
+}
+
+fn Load.tons_in(self, hold: Hold) -> Int { @stowage.get(hold) else 0 }
+
+pub data Lading { fuel: Fuel, ballast: Ballast = Map(), cargo: List<Load> = [] }
+
+pub fn Lading.cargo_tons(self) -> Int { @cargo.sum(load => Int(load.offer.tons)) }
+pub fn Lading.carries(self, id: Str) -> Bool { @cargo.any(load => load.offer.id == id) }
+pub fn Lading.tons_in(self, hold: Hold) -> Int { @cargo.sum(load => load.tons_in(hold)) }
+
+pub fn volume_in(cargo: [Load], hold: Hold) -> CubicMetres {
+  cargo.sum(load => load.offer.commodity.space * load.tons_in(hold))
+}
+
+// Fails unless every hold has room for its share of this cargo.
+pub fn check_room(cargo: [Load]) {
+  for hold in Hold.all {
+    volume = volume_in(cargo, hold)
+    if volume > hold.capacity {
+      fail error.conflict(
+        "{hold} has {hold.capacity} m³, and the plan needs {volume} m³.",
+        code: "hold_overfilled",
+      )
+    }
+  }
+}
 
 pub fn Lading.figures(self) -> Figures { stability.figures(@weights(), @fuel) }
 
 pub fn Lading.weights(self) -> Weights {
   var weights = Weights.light_ship()
+  for hold in Hold.all { weights.add(hold.place(), @tons_in(hold)) }
   for tank in Tank.all {
     tons = @ballast.get(tank) else 0
     weights.add(tank.place(), tons)

@@ -1,8 +1,9 @@
 // These tests run the real server on a simulated network, disk and clock.
+import json
 import tasks
 import server/access_test { Customer }
 import server/request_search
-import server/scenarios { TestClient, anonymous, as_user, day, kill, start, wait }
+import server/scenarios { Reply, TestClient, anonymous, as_user, day, kill, start, wait }
 import server/two_worlds
 
 fn with_server(scenario: fn()) { scenarios.run(main, scenario) }
@@ -21,6 +22,24 @@ fn captain(name: Str) -> TestClient {
   player = sign_up(name)
   expect player.post("/ship", "\{\"name\":\"Lucky {name}\"}").status() == 201
   player
+}
+
+// Shares a load between the eight lower holds, with the odd tons on an upper deck.
+fn spread(tons: Int) -> json.Writer {
+  var stowage = json.object().put("upper_2", tons % 8)
+  for number in 1..=4 {
+    for side in ["port", "starboard"] { stowage = stowage.put("lower_{number}_{side}", tons / 8) }
+  }
+
+  stowage
+}
+
+// A request to accept the offer that's at this position in a list of them.
+fn acceptance(offers: Reply, position: Int) -> Text {
+  json.object()
+    .put("offer", offers.text_at("offers.{position}.id"))
+    .object("stowage", spread(offers.int_at("offers.{position}.tons")))
+    .finish()
 }
 
 test "a player has one ship, which survives a crash" with scenarios {
@@ -70,6 +89,23 @@ test "the port has new offers each day" with scenarios {
   })
 }
 
+test "an offer can be accepted once, and only on its day" with scenarios {
+  with_server(() => {
+    (ann, bo) = (captain("ann"), captain("bo"))
+    offers = ann.get("/offers")
+    statuses = simulate(only: [], () => {
+      tasks.map_index(2, _ => ann.post("/ship/cargo", acceptance(offers, 0)).status())
+    })
+
+    expect statuses.sorted() == [201, 404]
+    expect ann.get("/ship").int_at("tons_aboard") == offers.int_at("offers.0.tons")
+    expect ann.get("/offers").int_at("offers.size") == 14
+    expect bo.post("/ship/cargo", acceptance(offers, 0)).status() == 201
+    wait(day)
+    expect ann.post("/ship/cargo", acceptance(offers, 1)).text_at("error") == "no_offer"
+  })
+}
+
 test "an old session needs the password to delete the account" with scenarios {
   with_server(() => {
     ann = captain("ann")
@@ -85,6 +121,16 @@ fn set_up_customer(name: Str) -> Customer {
   (owner, spare) = (captain(name), log_in(name))
   expect owner.put("/ship/ballast", `{"tanks":{"fore_peak":100,"aft_peak":10}}`).status() == 200
   expect owner.put("/ship/fuel", `{"tons":320}`).status() == 200
+
+  offers = owner.get("/offers")
+  var plan = json.object()
+  for position in 0..2 {
+    expect owner.post("/ship/cargo", acceptance(offers, position)).status() == 201
+    load = "offers.{position}"
+    plan = plan.object(offers.text_at("{load}.id"), spread(offers.int_at("{load}.tons")))
+  }
+
+  expect owner.put("/ship/stowage", json.object().object("loads", plan).finish()).status() == 200
   Customer { people: [owner], leavers: [(spare, spare.new_request("POST", "/logout", ""))] }
 }
 

@@ -4,9 +4,7 @@ import json { Json }
 import random
 import time
 import ./chart { Port }
-import ./hull { Tons }
-
-pub type CubicMetres = Decimal(1)
+import ./hull { CubicMetres, Tons }
 
 // `space` is what one ton takes up. `rate` is the usual freight for a ton, in crowns for each 100
 // hours of the direct passage. Bulky goods pay more, since they fill the holds sooner.

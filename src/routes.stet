@@ -3,7 +3,7 @@ import json { Json }
 import server/http { Created, Request, Response, SignedIn }
 import server/verbs { Verbs }
 import ./hull { Fuel }
-import ./lading { Ballast }
+import ./lading { Ballast, Stowage }
 import ./ship { Ship, ShipName }
 import ./state { database }
 import ./views
@@ -14,6 +14,8 @@ pub fn add_routes(edit router: http.Router<Text>) {
   router.read("GET /offers", list_offers)
   router.write("PUT /ship/ballast", set_ballast)
   router.write("PUT /ship/fuel", fill_fuel)
+  router.write("POST /ship/cargo", accept)
+  router.write("PUT /ship/stowage", restow)
 }
 
 data NewShip is Json { name: ShipName }
@@ -48,5 +50,21 @@ data FuelLevel is Json { tons: Fuel }
 fn fill_fuel(caller: SignedIn<Text>, request: Request, level: FuelLevel) -> Response {
   database.write(request, caller, (state, tx) => {
     reply_with(state.command(tx, ship => ship.fill_fuel_to(level.tons)))
+  })
+}
+
+data Acceptance is Json { offer: Text, stowage: Stowage }
+
+fn accept(caller: SignedIn<Text>, request: Request, acceptance: Acceptance) -> Response {
+  database.write(request, caller, (state, tx) => {
+    Created(views.of_ship(state.accept(tx, acceptance.offer, acceptance.stowage))).respond()
+  })
+}
+
+data StowagePlan is Json { loads: Map<Text, Stowage> }
+
+fn restow(caller: SignedIn<Text>, request: Request, plan: StowagePlan) -> Response {
+  database.write(request, caller, (state, tx) => {
+    reply_with(state.command(tx, ship => ship.restow(plan.loads)))
   })
 }

@@ -3,7 +3,8 @@ import error
 import server/store
 import ./chart { Port }
 import ./hull { Fuel }
-import ./lading { Ballast, Lading }
+import ./lading { Ballast, Lading, Load, Stowage, check_room }
+import ./market { Offer }
 
 pub type ShipName = Text
   where not it.is_blank() and it.char_count() <= 60, "must be 1 to 60 characters"
@@ -15,6 +16,7 @@ pub type Ship {
   pub readonly name: ShipName,
   pub readonly port: Port = :saltwick,
   pub readonly lading: Lading,
+  pub readonly tons_accepted: Int = 0,
   pub readonly fuel_bills: Int = 0,
 }
 
@@ -45,4 +47,29 @@ pub fn Ship.fill_fuel_to(edit self, level: Fuel) {
 
   @fuel_bills += (level - @lading.fuel) * @port.fuel_price
   @lading.fuel = level
+}
+
+// A load goes aboard as it's accepted. In port it only has to fit, so that a player can work toward
+// a plan that's within the limits a step at a time.
+pub fn Ship.accept(edit self, offer: Offer, take stowage: Stowage) {
+  cargo = @lading.cargo + [Load.stowed(offer, stowage)]
+  check_room(cargo)
+  @lading.cargo = cargo
+  @tons_accepted += offer.tons
+}
+
+// Moves the loads that the plan names, all at once, so that two can swap full holds.
+pub fn Ship.restow(edit self, plan: Map<Text, Stowage>) {
+  var cargo = @lading.cargo
+  for id, stowage in plan {
+    at = cargo.find_where(load => load.offer.id == id) else fail not_aboard()
+    cargo[at] = Load.stowed(cargo[at].offer, stowage)
+  }
+
+  check_room(cargo)
+  @lading.cargo = cargo
+}
+
+fn not_aboard() -> error.Error {
+  error.new(404, "No such load is aboard.", code: "not_aboard")
 }

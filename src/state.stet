@@ -4,6 +4,7 @@ import error
 import server/http { SignedIn }
 import server/saved_state { Tx }
 import server/store
+import ./lading { Stowage }
 import ./market { Offer }
 import ./ship { Ship, ShipName }
 
@@ -32,7 +33,12 @@ pub fn State.ship_of(self, caller: SignedIn<Text>) -> Ship {
 }
 
 pub fn State.offers_for(self, caller: SignedIn<Text>, now: Moment) -> List<Offer> {
-  market.offers(@ship_of(caller).port, now)
+  open_offers(@ship_of(caller), now)
+}
+
+// The offers at the ship's port that her captain hasn't taken yet.
+fn open_offers(ship: Ship, now: Moment) -> List<Offer> {
+  market.offers(ship.port, now).filter(offer => not ship.lading.carries(offer.id))
 }
 
 pub fn State.launch(edit self, tx: Tx, take name: ShipName) -> Ship {
@@ -51,6 +57,15 @@ pub fn State.command(edit self, tx: Tx, order: fn(edit Ship) fails error.Error) 
   order(edit ship)
   @ships.put(tx.user_id, ship)
   ship
+}
+
+pub fn State.accept(edit self, tx: Tx, offer_id: Str, stowage: Stowage) -> Ship {
+  @command(tx, ship => {
+    offers = open_offers(ship, tx.now)
+    offer = offers.first_where(it => it.id == offer_id)
+      else fail error.new(404, "That load isn't on offer to you here today.", code: "no_offer")
+    ship.accept(offer, stowage)
+  })
 }
 
 // Deletes the rows of a player who has left. The library calls it as that player.

@@ -1,28 +1,53 @@
 // What players are sent. These types are apart from the stored ones, so that either can change.
+import format
 import json { Json }
 import ./chart { Port }
-import ./lading { Ballast }
-import ./market { Commodity, CubicMetres, Offer }
+import ./hull { CubicMetres, Hold }
+import ./lading { Ballast, Lading, Load, Stowage }
+import ./market { Commodity, Offer }
 import ./ship { Ship }
 import ./stability { Figures }
+
+pub data LoadView is Json { offer: format.Flat<OfferView>, stowage: Stowage }
+pub data HoldView is Json { tons: Int, free_m3: CubicMetres }
 
 pub data ShipView is Json {
   name: Text,
   port: Port,
   fuel_tons: Int,
   ballast: Ballast,
+  cargo: List<LoadView>,
+  holds: Map<Hold, HoldView>,
   figures: Figures,
+  tons_accepted: Int,
+  tons_aboard: Int,
   fuel_bills: Int,
 }
 
 pub fn of_ship(ship: Ship) -> ShipView {
+  aboard = ship.lading
   ShipView {
     name: ship.name,
     port: ship.port,
-    fuel_tons: ship.lading.fuel,
-    ballast: ship.lading.ballast,
-    figures: ship.lading.figures(),
+    fuel_tons: aboard.fuel,
+    ballast: aboard.ballast,
+    cargo: aboard.cargo.map(of_load),
+    holds: Map.of(Hold.all, hold => (hold, of_hold(aboard, hold))),
+    figures: aboard.figures(),
+    tons_accepted: ship.tons_accepted,
+    tons_aboard: aboard.cargo_tons(),
     fuel_bills: ship.fuel_bills,
+  }
+}
+
+fn of_load(load: Load) -> LoadView {
+  LoadView { offer: format.Flat(of_offer(load.offer)), stowage: load.stowage }
+}
+
+fn of_hold(aboard: Lading, hold: Hold) -> HoldView {
+  HoldView {
+    tons: aboard.tons_in(hold),
+    free_m3: hold.capacity - lading.volume_in(aboard.cargo, hold),
   }
 }
 
