@@ -106,6 +106,30 @@ test "an offer can be accepted once, and only on its day" with scenarios {
   })
 }
 
+test "a load that's put ashore is recorded, and can't be taken again" with scenarios {
+  with_server(() => {
+    ann = captain("ann")
+    offers = ann.get("/offers")
+    ids = [0, 1].map(position => offers.text_at("offers.{position}.id"))
+    for position, id in ids {
+      expect ann.post("/ship/cargo", acceptance(offers, position)).status() == 201
+      expect ann.post("/ship/cargo/{id}/unload", "").int_at("tons_aboard") == 0
+      expect ann.post("/ship/cargo/{id}/unload", "").text_at("error") == "not_aboard"
+      expect ann.post("/ship/cargo", acceptance(offers, position)).text_at("error") == "no_offer"
+      wait(1m)
+    }
+
+    tons = offers.int_at("offers.0.tons") + offers.int_at("offers.1.tons")
+    expect ann.get("/ship").int_at("tons_unloaded") == tons
+
+    latest = ann.get("/ship/unloadings?limit=1")
+    expect latest.text_at("unloadings.0.id") == ids[1]
+    expect latest.text_at("unloadings.0.unloaded_in") == "saltwick"
+    earlier = ann.get("/ship/unloadings?from={latest.text_at("next")}")
+    expect earlier.int_at("unloadings.size") == 1 and earlier.text_at("unloadings.0.id") == ids[0]
+  })
+}
+
 test "an old session needs the password to delete the account" with scenarios {
   with_server(() => {
     ann = captain("ann")
@@ -131,6 +155,7 @@ fn set_up_customer(name: Str) -> Customer {
   }
 
   expect owner.put("/ship/stowage", json.object().object("loads", plan).finish()).status() == 200
+  expect owner.post("/ship/cargo/{offers.text_at("offers.1.id")}/unload", "").status() == 200
   Customer { people: [owner], leavers: [(spare, spare.new_request("POST", "/logout", ""))] }
 }
 

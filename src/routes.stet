@@ -16,6 +16,8 @@ pub fn add_routes(edit router: http.Router<Text>) {
   router.write("PUT /ship/fuel", fill_fuel)
   router.write("POST /ship/cargo", accept)
   router.write("PUT /ship/stowage", restow)
+  router.write("POST /ship/cargo/:id/unload", put_ashore)
+  router.read("GET /ship/unloadings", list_unloadings)
 }
 
 data NewShip is Json { name: ShipName }
@@ -66,5 +68,23 @@ data StowagePlan is Json { loads: Map<Text, Stowage> }
 fn restow(caller: SignedIn<Text>, request: Request, plan: StowagePlan) -> Response {
   database.write(request, caller, (state, tx) => {
     reply_with(state.command(tx, ship => ship.restow(plan.loads)))
+  })
+}
+
+fn put_ashore(caller: SignedIn<Text>, request: Request, id: Str) -> Response {
+  database.write(request, caller, (state, tx) => reply_with(state.put_ashore(tx, id)))
+}
+
+type PageSize = Int where 1 <= it <= 200
+data WantedPage is http.Query { from: Text = "", limit: PageSize = 50 }
+
+fn list_unloadings(
+  caller: SignedIn<Text>,
+  request: Request,
+  wanted: WantedPage,
+) -> views.UnloadingsView {
+  database.read(request, state => {
+    page = state.unloadings_of(caller, wanted.from, wanted.limit)
+    views.UnloadingsView { unloadings: page.items.map(views.of_unloading), next: page.next }
   })
 }

@@ -11,12 +11,16 @@ pub type ShipName = Text
 
 const starting_fuel = 300
 
+// The record of a load that has come off the ship.
+pub data Unloading { offer: Offer, port: Port, at: Moment }
+
 // Money is in whole crowns.
 pub type Ship {
   pub readonly name: ShipName,
   pub readonly port: Port = :saltwick,
   pub readonly lading: Lading,
   pub readonly tons_accepted: Int = 0,
+  pub readonly tons_unloaded: Int = 0,
   pub readonly fuel_bills: Int = 0,
 }
 
@@ -68,6 +72,14 @@ pub fn Ship.restow(edit self, plan: Map<Text, Stowage>) {
 
   check_room(cargo)
   @lading.cargo = cargo
+}
+
+// Leaves a load on the quay, short of its destination. It earns nothing.
+pub fn Ship.put_ashore(edit self, id: Str, now: Moment) -> Unloading {
+  at = @lading.cargo.find_where(load => load.offer.id == id) else fail not_aboard()
+  load = @lading.cargo.remove(at)
+  @tons_unloaded += load.offer.tons
+  Unloading { offer: load.offer, port: @port, at: now }
 }
 
 fn not_aboard() -> error.Error {

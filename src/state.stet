@@ -6,9 +6,22 @@ import server/saved_state { Tx }
 import server/store
 import ./lading { Stowage }
 import ./market { Offer }
-import ./ship { Ship, ShipName }
+import ./ship { Ship, ShipName, Unloading }
 
-pub type State { ships: store.Table<Text, Ship> = store.Table() }  // by player
+// A player, and the id of an offer that they accepted.
+type LoadKey = (Text, Text)
+
+data UnloadingIndexes { by_time: store.Index<(Text, Moment)> }
+
+UnloadingIndexes is store.Indexes<LoadKey, Unloading> {
+  fn add_keys(edit self, key: LoadKey, unloading: Unloading) { @by_time.add((key.0, unloading.at)) }
+}
+
+pub type State {
+  ships: store.Table<Text, Ship> = store.Table(),  // by player
+  unloadings: store.Table<LoadKey, Unloading, store.InMemory, UnloadingIndexes> = store.Table(),
+}
+
 pub State is store.Tables
 
 pub const database = saved_state.Database<State>.new()
@@ -17,11 +30,42 @@ pub State is saved_state.Stored {
   keeps_members = true
 
   fn rules(before: State, after: State, edit tx: Tx) {
-    State { ships } = after  // A new table won't compile until it's listed here.
+    State { ships, unloadings } = after  // A new table won't compile until it's listed here.
 
-    only_own_ship = ships.all_changes(before.ships, (player, _, _) => player == tx.user_id)
-    tx.guard_rule("a player can change only their own ship", only_own_ship)
+    only_own_rows = ships.all_changes(before.ships, (player, _, _) => player == tx.user_id)
+      and unloadings.all_changes(before.unloadings, ((player, _), _, _) => player == tx.user_id)
+    tx.guard_rule("a player can change only their own ship", only_own_rows)
+
+    guard_cargo(before, after, edit tx)
   }
+}
+
+// These hold for as long as the player has a ship, which is until they leave the game.
+fn guard_cargo(before: State, after: State, edit tx: Tx) {
+  ship = after.ships.get(tx.user_id) else return
+  was_aboard = before.ships.get(tx.user_id)?.lading.cargo.map(load => copy load.offer) else []
+  is_aboard = ship.lading.cargo.map(load => copy load.offer)
+
+  none_lost =
+    was_aboard.all(offer => is_aboard.has(offer) or after.unloadings.has((tx.user_id, offer.id)))
+  tx.guard_rule("a load stays aboard until it's recorded as unloaded", none_lost)
+
+  none_doubled = is_aboard.all(offer => {
+    is_aboard.count(other => other.id == offer.id) == 1
+      and not after.unloadings.has((tx.user_id, offer.id))
+  })
+
+  tx.guard_rule("a load is accepted only once", none_doubled)
+
+  records_are_true = after.unloadings.all_changes(before.unloadings, ((_, id), earlier, record) => {
+    earlier is none and record is some(new) and new.offer.id == id and was_aboard.has(new.offer)
+  })
+
+  tx.guard_rule("a record is of a load that was aboard, and is final", records_are_true)
+
+  newly_recorded = after.unloadings.total_change(before.unloadings, record => record.offer.tons)
+  newly_unloaded = ship.tons_unloaded - (before.ships.get(tx.user_id)?.tons_unloaded else 0)
+  tx.guard_rule("the tons unloaded match the records", newly_recorded == newly_unloaded)
 }
 
 fn no_ship() -> error.Error {
@@ -33,12 +77,25 @@ pub fn State.ship_of(self, caller: SignedIn<Text>) -> Ship {
 }
 
 pub fn State.offers_for(self, caller: SignedIn<Text>, now: Moment) -> List<Offer> {
-  open_offers(@ship_of(caller), now)
+  @open_offers(caller.id, now)
 }
 
-// The offers at the ship's port that her captain hasn't taken yet.
-fn open_offers(ship: Ship, now: Moment) -> List<Offer> {
-  market.offers(ship.port, now).filter(offer => not ship.lading.carries(offer.id))
+// The offers at the ship's port that the player hasn't taken yet.
+fn State.open_offers(self, player: Str, now: Moment) -> List<Offer> {
+  ship = @ships.get(player) else fail no_ship()
+  market.offers(ship.port, now)
+    .filter(offer => not ship.lading.carries(offer.id) and not @unloadings.has((player, offer.id)))
+}
+
+// The latest come first.
+pub fn State.unloadings_of(
+  self,
+  caller: SignedIn<Text>,
+  cursor: Str,
+  limit: Int,
+) -> store.Page<Unloading> {
+  latest_first = @unloadings.all_by(it => it.by_time).under(caller.id).reversed()
+  latest_first.page(cursor, limit, (_, unloading) => unloading)
 }
 
 pub fn State.launch(edit self, tx: Tx, take name: ShipName) -> Ship {
@@ -60,16 +117,22 @@ pub fn State.command(edit self, tx: Tx, order: fn(edit Ship) fails error.Error) 
 }
 
 pub fn State.accept(edit self, tx: Tx, offer_id: Str, stowage: Stowage) -> Ship {
-  @command(tx, ship => {
-    offers = open_offers(ship, tx.now)
-    offer = offers.first_where(it => it.id == offer_id)
-      else fail error.new(404, "That load isn't on offer to you here today.", code: "no_offer")
-    ship.accept(offer, stowage)
-  })
+  offers = @open_offers(tx.user_id, tx.now)
+  offer = offers.first_where(it => it.id == offer_id)
+    else fail error.new(404, "That load isn't on offer to you here today.", code: "no_offer")
+  @command(tx, ship => ship.accept(offer, stowage))
+}
+
+pub fn State.put_ashore(edit self, tx: Tx, id: Str) -> Ship {
+  var ship = @ships.get(tx.user_id) else fail no_ship()
+  @unloadings.insert((tx.user_id, id), ship.put_ashore(id, tx.now))
+  @ships.put(tx.user_id, ship)
+  ship
 }
 
 // Deletes the rows of a player who has left. The library calls it as that player.
 pub fn State.remove_member(edit self, edit tx: Tx, _member_id: Str) {
-  State { ships: _ } = self  // A new table won't compile until it's listed here.
+  State { ships: _, unloadings: _ } = self  // A new table won't compile until it's listed here.
   @ships.remove(tx.user_id)
+  _ = @unloadings.remove_range(:under(tx.user_id))
 }

@@ -1,6 +1,8 @@
 // These tests break each rule in `State.rules` on purpose. The routes never do, so nothing else
 // would notice if a rule were weakened or removed.
 
+import ./fixtures { load_for, stow }
+
 // Returns the name of the rule that `player` would break by making this edit.
 fn broken_rule(before: State, player: Str, make_edit: fn(edit State)) -> Text? {
   var after = copy before, tx = saved_state.fake_tx(player, Moment.epoch())
@@ -23,9 +25,77 @@ test "a player can change only their own ship" {
   expect broken_rule(before, "ann", state => state.ships.put("bo", Ship("Gift"))) == rule
 }
 
+fn ore() -> Offer { load_for(:cinder_quay, 500) }
+
+fn laden() -> Ship {
+  var ship = Ship("Plimsoll")
+  ship.accept(ore(), stow([(:upper_1, 500)]))
+  ship
+}
+
+fn anns_tx() -> Tx { saved_state.fake_tx("ann", Moment.epoch()) }
+fn record_of(offer: Offer) -> Unloading { Unloading { offer, port: :saltwick, at: Moment.epoch() } }
+
+test "a load stays aboard until it's recorded as unloaded" {
+  before = with_anns(laden())
+  expect broken_rule(before, "ann", state => _ = state.put_ashore(anns_tx(), ore().id)) is none
+  unrecorded = broken_rule(before, "ann", state => {
+    _ = state.command(anns_tx(), ship => _ = ship.put_ashore(ore().id, Moment.epoch()))
+  })
+
+  expect unrecorded == "a load stays aboard until it's recorded as unloaded"
+}
+
+test "a load is accepted only once" {
+  var before = with_anns(laden())
+  if each(true, false) { _ = before.put_ashore(anns_tx(), ore().id) }
+  again = broken_rule(before, "ann", state => {
+    _ = state.command(anns_tx(), ship => ship.accept(ore(), stow([(:upper_2, 500)])))
+  })
+
+  expect again == "a load is accepted only once"
+}
+
+test "a record is of a load that was aboard, and is final" {
+  var before = with_anns(laden())
+  _ = before.put_ashore(anns_tx(), ore().id)
+  rule = "a record is of a load that was aboard, and is final"
+  key: LoadKey = ("ann", ore().id)
+  expect broken_rule(before, "ann", state => state.unloadings.remove(key)) == rule
+  expect broken_rule(
+    before,
+    "ann",
+    state => _ = state.unloadings.update(key, it => it.port = :larkmouth),
+  ) == rule
+
+  other = load_for(:larkmouth, 200)
+  expect broken_rule(
+    before,
+    "ann",
+    state => state.unloadings.put(("ann", other.id), record_of(other)),
+  ) == rule
+  expect broken_rule(before, "bo", state => state.unloadings.remove(key))
+    == "a player can change only their own ship"
+}
+
+test "the tons unloaded match the records" {
+  uncounted = broken_rule(with_anns(laden()), "ann", state => {
+    state.ships.put("ann", Ship("Plimsoll"))
+    state.unloadings.put(("ann", ore().id), record_of(ore()))
+  })
+
+  expect uncounted == "the tons unloaded match the records"
+}
+
 test "a player who leaves takes only their own rows" {
-  var state = with_anns(Ship("Plimsoll")), tx = saved_state.fake_tx("ann", Moment.epoch())
-  state.ships.put("bo", Ship("Samuel"))
-  state.remove_member(edit tx, "ann")
-  expect state.ships.all().keys() == ["bo"]
+  var before = State {}, tx = anns_tx()
+  for player in ["ann", "anne"] {
+    before.ships.put(player, laden())
+    _ = before.put_ashore(saved_state.fake_tx(player, Moment.epoch()), ore().id)
+  }
+
+  expect broken_rule(before, "ann", state => state.remove_member(edit tx, "ann")) is none
+  before.remove_member(edit tx, "ann")
+  expect before.ships.all().keys() == ["anne"]
+  expect before.unloadings.all().keys() == [("anne", ore().id)]
 }

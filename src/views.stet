@@ -5,7 +5,7 @@ import ./chart { Port }
 import ./hull { CubicMetres, Hold }
 import ./lading { Ballast, Lading, Load, Stowage }
 import ./market { Commodity, Offer }
-import ./ship { Ship }
+import ./ship { Ship, Unloading }
 import ./stability { Figures }
 
 pub data LoadView is Json { offer: format.Flat<OfferView>, stowage: Stowage }
@@ -21,6 +21,7 @@ pub data ShipView is Json {
   figures: Figures,
   tons_accepted: Int,
   tons_aboard: Int,
+  tons_unloaded: Int,
   fuel_bills: Int,
 }
 
@@ -36,6 +37,7 @@ pub fn of_ship(ship: Ship) -> ShipView {
     figures: aboard.figures(),
     tons_accepted: ship.tons_accepted,
     tons_aboard: aboard.cargo_tons(),
+    tons_unloaded: ship.tons_unloaded,
     fuel_bills: ship.fuel_bills,
   }
 }
@@ -70,4 +72,14 @@ pub data OffersView is Json { offers: List<OfferView>, expire_at: Moment }
 
 pub fn of_offers(offers: [Offer], now: Moment) -> OffersView {
   OffersView { offers: offers.map(of_offer), expire_at: market.next_offers_at(now) }
+}
+
+pub data UnloadingView is Json { offer: format.Flat<OfferView>, unloaded_in: Port, at: Moment }
+
+pub data UnloadingsView { unloadings: List<UnloadingView>, next: Text? }
+pub UnloadingsView is Json { writes_null = true }
+
+pub fn of_unloading(unloading: Unloading) -> UnloadingView {
+  Unloading { offer, port, at } = unloading
+  UnloadingView { offer: format.Flat(of_offer(offer)), unloaded_in: port, at }
 }
