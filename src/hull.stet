@@ -21,6 +21,7 @@ pub const light_height_cm = 700
 
 // Two tanks lie side by side under the engine room, and are drawn on evenly.
 pub const fuel_capacity = 450
+pub const fuel_per_hour = 2
 pub const fuel_place = Place { section: 0, across_m: 0, height_cm: 75 }
 
 // One of them is always being drawn on, so they count as slack at any level.

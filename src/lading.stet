@@ -1,5 +1,6 @@
 // All that's aboard a ship.
 import error
+import ./chart { Port }
 import ./hull { CubicMetres, Fuel, Hold, Tank, Tons }
 import ./market { Offer }
 import ./stability { Figures, Weights }
@@ -34,6 +35,16 @@ pub data Lading { fuel: Fuel, ballast: Ballast = Map(), cargo: List<Load> = [] }
 pub fn Lading.cargo_tons(self) -> Int { @cargo.sum(load => Int(load.offer.tons)) }
 pub fn Lading.carries(self, id: Str) -> Bool { @cargo.any(load => load.offer.id == id) }
 pub fn Lading.tons_in(self, hold: Hold) -> Int { @cargo.sum(load => load.tons_in(hold)) }
+
+pub fn Lading.after_burning(take self, tons: Int) -> Lading {
+  require 0 <= tons <= @fuel
+
+  Lading { ..self, fuel: @fuel - tons }
+}
+
+pub fn Lading.without_cargo_for(take self, port: Port) -> Lading {
+  Lading { ..self, cargo: @cargo.filter(load => load.offer.destination != port) }
+}
 
 pub fn volume_in(cargo: [Load], hold: Hold) -> CubicMetres {
   cargo.sum(load => load.offer.commodity.space * load.tons_in(hold))

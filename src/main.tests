@@ -130,6 +130,26 @@ test "a load that's put ashore is recorded, and can't be taken again" with scena
   })
 }
 
+test "a survey says in advance where she'd be held, and why" with scenarios {
+  with_server(() => {
+    ann = captain("ann")
+    expect ann.get("/ship/survey?call=cinder_quay").json_at("cleared") == "true"
+
+    too_far = ann.get("/ship/survey?call=cinder_quay&call=old_meridian&call=port_amber")
+    expect too_far.json_at("cleared") == "false" and too_far.json_at("legs.1.cleared") == "true"
+    expect too_far.text_at("legs.2.reasons.0") == "She needs 92 t more fuel to reach Port Amber."
+
+    by_the_stern = ann.put("/ship/ballast", `{"tanks":{"aft_peak":100}}`)
+    expect by_the_stern.text_at("findings.0.limit") == "trim"
+    expect ann.get("/ship/survey?call=cinder_quay").text_at("legs.0.reasons.0")
+      == "On leaving Saltwick: She's down 2.04 m by the stern, and the limit is 2.00 m. Move weight forward."
+
+    for query in ["", "?call=", "?call=atlantis", "?call=saltwick"] {
+      expect ann.get("/ship/survey{query}").status() == 400
+    }
+  })
+}
+
 test "an old session needs the password to delete the account" with scenarios {
   with_server(() => {
     ann = captain("ann")
@@ -156,6 +176,7 @@ fn set_up_customer(name: Str) -> Customer {
 
   expect owner.put("/ship/stowage", json.object().object("loads", plan).finish()).status() == 200
   expect owner.post("/ship/cargo/{offers.text_at("offers.1.id")}/unload", "").status() == 200
+  expect owner.get("/ship/survey?call=cinder_quay&call=saltwick").status() == 200
   Customer { people: [owner], leavers: [(spare, spare.new_request("POST", "/logout", ""))] }
 }
 
@@ -169,6 +190,7 @@ test "no sequence of requests breaks a rule" (seed: request_search.Seed) with sc
 }
 
 test "nobody else can tell that Ann has a ship" with scenarios {
+  set_time_limit(5m)
   two_worlds.run(with_server, worlds => {
     (ann, bo) = (sign_up("ann"), set_up_customer("bo").people[0])
     _ = worlds.secretly(

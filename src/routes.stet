@@ -6,6 +6,7 @@ import ./hull { Fuel }
 import ./lading { Ballast, Stowage }
 import ./ship { Ship, ShipName }
 import ./state { database }
+import ./survey { Route }
 import ./views
 
 pub fn add_routes(edit router: http.Router<Text>) {
@@ -18,6 +19,7 @@ pub fn add_routes(edit router: http.Router<Text>) {
   router.write("PUT /ship/stowage", restow)
   router.write("POST /ship/cargo/:id/unload", put_ashore)
   router.read("GET /ship/unloadings", list_unloadings)
+  router.read("GET /ship/survey", forecast)
 }
 
 data NewShip is Json { name: ShipName }
@@ -86,5 +88,14 @@ fn list_unloadings(
   database.read(request, state => {
     page = state.unloadings_of(caller, wanted.from, wanted.limit)
     views.UnloadingsView { unloadings: page.items.map(views.of_unloading), next: page.next }
+  })
+}
+
+data WantedRoute is http.Query { call: Route }
+
+fn forecast(caller: SignedIn<Text>, request: Request, wanted: WantedRoute) -> views.ForecastView {
+  database.read(request, state => {
+    ship = state.ship_of(caller)
+    views.of_forecast(survey.forecast(ship.lading, ship.port, wanted.call))
   })
 }

@@ -4,9 +4,11 @@ import json { Json }
 import ./chart { Port }
 import ./hull { CubicMetres, Hold }
 import ./lading { Ballast, Lading, Load, Stowage }
+import ./limits { Limit }
 import ./market { Commodity, Offer }
 import ./ship { Ship, Unloading }
 import ./stability { Figures }
+import ./survey { Condition, Stage, Survey }
 
 pub data LoadView is Json { offer: format.Flat<OfferView>, stowage: Stowage }
 pub data HoldView is Json { tons: Int, free_m3: CubicMetres }
@@ -19,6 +21,7 @@ pub data ShipView is Json {
   cargo: List<LoadView>,
   holds: Map<Hold, HoldView>,
   figures: Figures,
+  findings: List<Finding>,  // about her as she lies in port
   tons_accepted: Int,
   tons_aboard: Int,
   tons_unloaded: Int,
@@ -27,6 +30,7 @@ pub data ShipView is Json {
 
 pub fn of_ship(ship: Ship) -> ShipView {
   aboard = ship.lading
+  figures = aboard.figures()
   ShipView {
     name: ship.name,
     port: ship.port,
@@ -34,7 +38,8 @@ pub fn of_ship(ship: Ship) -> ShipView {
     ballast: aboard.ballast,
     cargo: aboard.cargo.map(of_load),
     holds: Map.of(Hold.all, hold => (hold, of_hold(aboard, hold))),
-    figures: aboard.figures(),
+    figures,
+    findings: findings(limits.broken(figures, ship.port), figures, ship.port),
     tons_accepted: ship.tons_accepted,
     tons_aboard: aboard.cargo_tons(),
     tons_unloaded: ship.tons_unloaded,
@@ -82,4 +87,58 @@ pub UnloadingsView is Json { writes_null = true }
 pub fn of_unloading(unloading: Unloading) -> UnloadingView {
   Unloading { offer, port, at } = unloading
   UnloadingView { offer: format.Flat(of_offer(offer)), unloaded_in: port, at }
+}
+
+pub data Finding is Json { limit: Limit, explanation: Text }
+
+fn findings(broken: [Limit], figures: Figures, port: Port) -> List<Finding> {
+  broken.map(limit => Finding { limit, explanation: limits.explain(limit, figures, port) })
+}
+
+pub data ConditionView is Json {
+  stage: Stage,
+  port: Port,
+  fuel_tons: Int,
+  figures: Figures,
+  findings: List<Finding>,
+}
+
+pub data SurveyView is Json {
+  from: Port,
+  to: Port,
+  cleared: Bool,
+  reasons: List<Text>,  // why she isn't cleared, in the order that they would arise
+  conditions: List<ConditionView>,
+}
+
+fn of_survey(leg: Survey) -> SurveyView {
+  conditions = leg.conditions.map(of_condition)
+  var reasons = conditions.flat_map(condition => {
+    condition.findings.map(finding => "{occasion(condition)}: {finding.explanation}")
+  })
+
+  if leg.fuel_short > 0 {
+    reasons.push("She needs {leg.fuel_short} t more fuel to reach {leg.to.title}.")
+  }
+
+  SurveyView { from: leg.from, to: leg.to, cleared: leg.is_clear(), reasons, conditions }
+}
+
+fn of_condition(condition: Condition) -> ConditionView {
+  Condition { stage, port, fuel, figures, broken } = condition
+  ConditionView { stage, port, fuel_tons: fuel, figures, findings: findings(broken, figures, port) }
+}
+
+fn occasion(condition: ConditionView) -> Text {
+  match condition.stage {
+    :departure => "On leaving {condition.port.title}"
+    :arrival => "On reaching {condition.port.title}"
+    :discharged => "After unloading at {condition.port.title}"
+  }
+}
+
+pub data ForecastView is Json { cleared: Bool, legs: List<SurveyView> }
+
+pub fn of_forecast(legs: [Survey]) -> ForecastView {
+  ForecastView { cleared: legs.all(leg => leg.is_clear()), legs: legs.map(of_survey) }
 }

@@ -1,0 +1,70 @@
+// The survey that decides whether a ship may sail one leg of her voyage.
+import error
+import json { Json }
+import ./chart { Port }
+import ./hull { Fuel }
+import ./lading { Lading }
+import ./limits { Limit }
+import ./stability { Figures }
+
+// `discharged` is after the cargo for the port of arrival has come off. She gets there with nobody
+// on hand to restow her, so that has to be safe before she leaves.
+pub type Stage = departure | arrival | discharged
+pub Stage is Json
+
+pub data Condition { stage: Stage, port: Port, fuel: Fuel, figures: Figures, broken: List<Limit> }
+
+// If she hasn't the fuel to arrive, only her departure is among the conditions.
+pub data Survey { from: Port, to: Port, fuel_short: Int, conditions: List<Condition> }
+
+pub fn Survey.is_clear(self) -> Bool {
+  @fuel_short == 0 and @conditions.all(condition => condition.broken.is_empty())
+}
+
+pub fn fuel_needed(from: Port, to: Port) -> Int {
+  hull.fuel_per_hour * chart.hours_between(from, to)
+}
+
+pub fn of_leg(aboard: Lading, from: Port, to: Port) -> Survey {
+  departure = inspect(:departure, aboard, from)
+  needed = fuel_needed(from, to)
+  if aboard.fuel < needed {
+    return Survey { from, to, fuel_short: needed - aboard.fuel, conditions: [departure] }
+  }
+
+  arrived = aboard.after_burning(needed)
+  arrival = inspect(:arrival, arrived, to)
+  discharged = inspect(:discharged, arrived.without_cargo_for(to), to)
+  Survey { from, to, fuel_short: 0, conditions: [departure, arrival, discharged] }
+}
+
+fn inspect(stage: Stage, aboard: Lading, port: Port) -> Condition {
+  figures = aboard.figures()
+  Condition { stage, port, fuel: aboard.fuel, figures, broken: limits.broken(figures, port) }
+}
+
+// The ports to call at, in order.
+pub type Route = List<Port> where 1 <= it.size <= 20, "must have 1 to 20 ports"
+
+pub fn check_route(from: Port, route: Route) {
+  for at, port in route {
+    if port == if at == 0 { from } else { route[at - 1] } {
+      fail error.bad_request("She can't sail from {port} to {port}.", code: "same_port")
+    }
+  }
+}
+
+// Surveys each leg as it will be when she gets there, up to the first one that she'd be held for.
+pub fn forecast(aboard: Lading, from: Port, route: Route) -> List<Survey> {
+  check_route(from, route)
+  var surveys = List<Survey>(), left_aboard = aboard, port = from
+  for next in route {
+    leg = of_leg(left_aboard, port, next)
+    surveys.push(leg)
+    if not leg.is_clear() { break }
+    left_aboard = left_aboard.after_burning(fuel_needed(port, next)).without_cargo_for(next)
+    port = next
+  }
+
+  surveys
+}
