@@ -5,6 +5,7 @@ import ./chart { Port }
 import ./hull { Fuel }
 import ./lading { Ballast, Lading, Load, Stowage, check_room }
 import ./market { Offer }
+import ./survey { Route, Survey }
 
 pub type ShipName = Text
   where not it.is_blank() and it.char_count() <= 60, "must be 1 to 60 characters"
@@ -14,13 +15,28 @@ const starting_fuel = 300
 // The record of a load that has come off the ship.
 pub data Unloading { offer: Offer, port: Port, at: Moment }
 
-// Money is in whole crowns.
+// A load earns its freight only if it came off at its destination.
+pub fn Unloading.freight_paid(self) -> Int {
+  if @port == @offer.destination { @offer.freight } else { 0 }
+}
+
+// One leg of a voyage. `onward` is the ports that she's to call at after `to`.
+pub data Passage { to: Port, departed_at: Moment, arrives_at: Moment, onward: List<Port> }
+
+// A refusal to let her sail. It stands until she's next ordered to.
+pub data Detention { since: Moment, survey: Survey, onward: List<Port> }
+
+pub type Status = in_port | held(Detention) | at_sea(Passage)
+
+// While she's at sea, `port` and `lading` are as they were when she left. Money is in whole crowns.
 pub type Ship {
   pub readonly name: ShipName,
   pub readonly port: Port = :saltwick,
+  pub readonly status: Status = :in_port,
   pub readonly lading: Lading,
   pub readonly tons_accepted: Int = 0,
   pub readonly tons_unloaded: Int = 0,
+  pub readonly freight_earned: Int = 0,
   pub readonly fuel_bills: Int = 0,
 }
 
@@ -33,7 +49,12 @@ pub fn Ship.new(take name: ShipName) -> Ship {
 
 // ## In port
 
+pub fn Ship.check_in_port(self) {
+  if @status is :at_sea(_) { fail error.conflict("She's at sea.", code: "at_sea") }
+}
+
 pub fn Ship.set_ballast(edit self, take ballast: Ballast) {
+  @check_in_port()
   for tank, tons in ballast {
     if tons > tank.capacity {
       fail error.bad_request("{tank} takes at most {tank.capacity} t.", code: "tank_overfilled")
@@ -45,6 +66,7 @@ pub fn Ship.set_ballast(edit self, take ballast: Ballast) {
 
 // Fuel is bought on account, so that a player with no earnings is never stranded.
 pub fn Ship.fill_fuel_to(edit self, level: Fuel) {
+  @check_in_port()
   if level < @lading.fuel {
     fail error.conflict("She has {@lading.fuel} t, and fuel can't be sold.", code: "fuel_not_sold")
   }
@@ -56,6 +78,7 @@ pub fn Ship.fill_fuel_to(edit self, level: Fuel) {
 // A load goes aboard as it's accepted. In port it only has to fit, so that a player can work toward
 // a plan that's within the limits a step at a time.
 pub fn Ship.accept(edit self, offer: Offer, take stowage: Stowage) {
+  @check_in_port()
   cargo = @lading.cargo + [Load.stowed(offer, stowage)]
   check_room(cargo)
   @lading.cargo = cargo
@@ -64,6 +87,7 @@ pub fn Ship.accept(edit self, offer: Offer, take stowage: Stowage) {
 
 // Moves the loads that the plan names, all at once, so that two can swap full holds.
 pub fn Ship.restow(edit self, plan: Map<Text, Stowage>) {
+  @check_in_port()
   var cargo = @lading.cargo
   for id, stowage in plan {
     at = cargo.find_where(load => load.offer.id == id) else fail not_aboard()
@@ -76,6 +100,7 @@ pub fn Ship.restow(edit self, plan: Map<Text, Stowage>) {
 
 // Leaves a load on the quay, short of its destination. It earns nothing.
 pub fn Ship.put_ashore(edit self, id: Str, now: Moment) -> Unloading {
+  @check_in_port()
   at = @lading.cargo.find_where(load => load.offer.id == id) else fail not_aboard()
   load = @lading.cargo.remove(at)
   @tons_unloaded += load.offer.tons
@@ -84,4 +109,54 @@ pub fn Ship.put_ashore(edit self, id: Str, now: Moment) -> Unloading {
 
 fn not_aboard() -> error.Error {
   error.new(404, "No such load is aboard.", code: "not_aboard")
+}
+
+// ## Voyages
+
+// She puts to sea if the survey of the first leg is clear, and is otherwise held.
+pub fn Ship.sail(edit self, route: Route, now: Moment) {
+  @check_in_port()
+  survey.check_route(@port, route)
+  @status = clearance(@lading, @port, route[0], route[1..], now)
+}
+
+// This is the only way to sea.
+fn clearance(aboard: Lading, from: Port, to: Port, onward: [Port], now: Moment) -> Status {
+  leg = survey.of_leg(aboard, from, to)
+  if not leg.is_clear() {
+    return :held(Detention { since: now, survey: leg, onward: copy onward })
+  }
+
+  arrives_at = now + 1h * chart.hours_between(from, to)
+  :at_sea(Passage { to, departed_at: now, arrives_at, onward: copy onward })
+}
+
+// Ends her passage, unloads the cargo for this port, and asks for clearance to the next. It all
+// happens as of when she was due, so a server that was down doesn't delay her.
+pub fn Ship.arrive(edit self) -> List<Unloading> {
+  :at_sea(passage) = @status else panic("only a ship at sea can arrive")
+  Passage { to, arrives_at, onward, .. } = passage
+
+  delivered = @lading.cargo
+    .filter(load => load.offer.destination == to)
+    .map(load => Unloading { offer: load.offer, port: to, at: arrives_at })
+  @lading = @lading.after_burning(survey.fuel_needed(@port, to)).without_cargo_for(to)
+  @port = to
+  @tons_unloaded += delivered.sum(unloading => Int(unloading.offer.tons))
+  @freight_earned += delivered.sum(unloading => unloading.offer.freight)
+  @status = match onward.first() {
+    some(next) => clearance(@lading, to, next, onward[1..], arrives_at)
+    none => :in_port
+  }
+
+  delivered
+}
+
+// What's aboard at this moment. Fuel is burned at the end of each hour.
+pub fn Ship.lading_at(self, now: Moment) -> Lading {
+  :at_sea(passage) = @status else return @lading
+
+  // The clock may have been set back, and an arrival may be saved late.
+  at_sea_for = min(max(now, passage.departed_at), passage.arrives_at) - passage.departed_at
+  @lading.after_burning(hull.fuel_per_hour * (at_sea_for.ms() / 1h.ms()))
 }

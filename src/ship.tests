@@ -79,3 +79,76 @@ test "two loads can swap full holds, but a bad plan moves nothing" {
   ship.restow(Map.of_pairs([(first.id, to_starboard), (second.id, to_port)]))
   expect ship.lading.cargo.map(it => copy it.stowage) == [to_starboard, to_port]
 }
+
+// ## Voyages
+
+const start = Moment.epoch()
+
+// She has 500 tons for Cinder Quay, which is 49 hours away, and 300 for Port Amber.
+fn laden() -> Ship {
+  var ship = Ship("Plimsoll")
+  ship.accept(load_for(:cinder_quay, 500), stow([(:upper_2, 500)]))
+  ship.accept(load_for(:port_amber, 300), stow([(:upper_3, 300)]))
+  ship
+}
+
+test "on arrival she has burned her fuel, and is paid for that port's cargo alone" {
+  var ship = laden()
+  ship.sail([:cinder_quay], start)
+  expect ship.status is :at_sea(passage) and passage.arrives_at == start + 49h
+
+  expect ship.arrive()
+    == [Unloading { offer: load_for(:cinder_quay, 500), port: :cinder_quay, at: start + 49h }]
+  expect ship.status == :in_port and ship.port == :cinder_quay and ship.lading.fuel == 202
+  expect ship.freight_earned == 5000
+    and ship.tons_unloaded == 500
+    and ship.lading.cargo_tons() == 300
+
+  expect ship.put_ashore(load_for(:port_amber, 300).id, start + 50h).freight_paid() == 0
+  expect ship.freight_earned == 5000
+}
+
+test "she sails on from port to port until a survey holds her" {
+  var ship = laden()
+  ship.sail([:cinder_quay, :old_meridian, :port_amber, :saltwick], start)
+  _ = ship.arrive()
+  expect ship.status is :at_sea(passage) and passage.arrives_at == start + 49h + 58h
+
+  expect ship.arrive().is_empty()
+  expect ship.status is :held(held)
+    and held.since == start + 107h
+    and held.survey.fuel_short == 92
+    and held.onward == [:saltwick]
+
+  ship.fill_fuel_to(178)
+  ship.sail([:port_amber], start + 200h)
+  expect ship.arrive().size == 1 and ship.lading.fuel == 0 and ship.freight_earned == 8000
+}
+
+test "nothing can be done to her at sea" {
+  var ship = laden()
+  ship.sail([:cinder_quay], start)
+  (before, id) = (copy ship, load_for(:cinder_quay, 500).id)
+  expect ship.set_ballast(Map()) fails error.Error { status: 409, .. }
+  expect ship.fill_fuel_to(450) fails error.Error { status: 409, .. }
+  expect ship.accept(load_for(:larkmouth, 200), stow([(:upper_1, 200)])) fails error.Error {
+    status: 409,
+    ..,
+  }
+
+  expect ship.restow(Map.of_pairs([(id, stow([(:upper_1, 500)]))])) fails error.Error {
+    status: 409,
+    ..,
+  }
+
+  expect ship.put_ashore(id, start) fails error.Error { status: 409, .. }
+  expect ship.sail([:larkmouth], start) fails error.Error { status: 409, .. }
+  expect ship == before
+}
+
+test "fuel burns by the hour, whatever the clock does" {
+  var ship = laden()
+  ship.sail([:cinder_quay], start)
+  times = [start - 5h, start + 59m, start + 10h, start + 49h, start + 9000h]
+  expect times.map(now => ship.lading_at(now).fuel) == [300, 300, 280, 202, 202]
+}
