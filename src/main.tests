@@ -150,6 +150,74 @@ test "a survey says in advance where she'd be held, and why" with scenarios {
   })
 }
 
+// The first three offers at Saltwick are for Cinder Quay, which is 49 hours away. This accepts one
+// of them, and returns its freight.
+fn load_for_cinder_quay(player: TestClient) -> Int {
+  offers = player.get("/offers")
+  expect player.post("/ship/cargo", acceptance(offers, 0)).status() == 201
+  offers.int_at("offers.0.freight")
+}
+
+test "a player comes back to their freight" with scenarios {
+  with_server(() => {
+    ann = captain("ann")
+    freight = load_for_cinder_quay(ann)
+    expect ann.post("/ship/sail", `{"calls":["cinder_quay"]}`).text_at("status") == "at_sea"
+    expect ann.put("/ship/ballast", `{"tanks":{}}`).text_at("error") == "at_sea"
+    expect ann.get("/offers").text_at("error") == "at_sea"
+
+    wait(48h + 59m)
+    nearly_there = ann.get("/ship")
+    expect nearly_there.text_at("voyage.to") == "cinder_quay"
+    expect nearly_there.int_at("fuel_tons") == 204 and nearly_there.int_at("balance") == 0
+
+    wait(2m)
+    arrived = ann.get("/ship")
+    expect arrived.text_at("status") == "in_port" and arrived.text_at("port") == "cinder_quay"
+    expect arrived.int_at("balance") == freight and arrived.int_at("tons_aboard") == 0
+    expect ann.get("/ship/unloadings").int_at("unloadings.0.freight_paid") == freight
+    expect ann.get("/offers").text_at("offers.0.origin") == "cinder_quay"
+  })
+}
+
+test "a player comes back to a survey, though the server was down all the while" with scenarios {
+  with_server(() => {
+    ann = captain("ann")
+    freight = load_for_cinder_quay(ann)
+    order = `{"calls":["cinder_quay","old_meridian","port_amber"]}`
+    expect ann.post("/ship/sail", order).text_at("status") == "at_sea"
+    kill()
+    wait(7 * day)
+    start([])
+    wait(1m)
+
+    held = ann.get("/ship")
+    expect held.text_at("status") == "held" and held.text_at("port") == "old_meridian"
+    expect held.text_at("held.since").starts_with("2027-03-05T20:00")  // 107 hours on
+    expect held.text_at("held.survey.reasons.0") == "She needs 92 t more fuel to reach Port Amber."
+    expect held.int_at("freight_earned") == freight
+
+    expect ann.put("/ship/fuel", `{"tons":200}`).status() == 200
+    expect ann.post("/ship/sail", `{"calls":["port_amber"]}`).text_at("status") == "at_sea"
+  })
+}
+
+test "a ship that's outside the limits is held where she lies" with scenarios {
+  with_server(() => {
+    ann = captain("ann")
+    expect ann.put("/ship/ballast", `{"tanks":{"aft_peak":100}}`).status() == 200
+    for calls in ["[]", `["saltwick"]`, `["atlantis"]`] {
+      expect ann.post("/ship/sail", "\{\"calls\":{calls}}").status() == 400
+    }
+
+    expect ann.post("/ship/sail", `{"calls":["cinder_quay"]}`).text_at("status") == "held"
+    wait(7 * day)
+    held = ann.get("/ship")
+    expect held.text_at("port") == "saltwick" and held.int_at("fuel_tons") == 300
+    expect held.text_at("held.survey.conditions.0.findings.0.limit") == "trim"
+  })
+}
+
 test "an old session needs the password to delete the account" with scenarios {
   with_server(() => {
     ann = captain("ann")

@@ -20,18 +20,20 @@ pub fn add_routes(edit router: http.Router<Text>) {
   router.write("POST /ship/cargo/:id/unload", put_ashore)
   router.read("GET /ship/unloadings", list_unloadings)
   router.read("GET /ship/survey", forecast)
+  router.write("POST /ship/sail", sail)
 }
 
 data NewShip is Json { name: ShipName }
 
 fn launch(caller: SignedIn<Text>, request: Request, new: NewShip) -> Response {
   database.write(request, caller, (state, tx) => {
-    Created(views.of_ship(state.launch(tx, new.name))).respond()
+    Created(views.of_ship(state.launch(tx, new.name), tx.now)).respond()
   })
 }
 
 fn show_ship(caller: SignedIn<Text>, request: Request) -> views.ShipView {
-  database.read(request, state => views.of_ship(state.ship_of(caller)))
+  now = Clock.now()
+  database.read(request, state => views.of_ship(state.ship_of(caller), now))
 }
 
 fn list_offers(caller: SignedIn<Text>, request: Request) -> views.OffersView {
@@ -39,7 +41,7 @@ fn list_offers(caller: SignedIn<Text>, request: Request) -> views.OffersView {
   database.read(request, state => views.of_offers(state.offers_for(caller, now), now))
 }
 
-fn reply_with(ship: Ship) -> Response { http.json_of(200, views.of_ship(ship)) }
+fn reply_with(ship: Ship) -> Response { http.json_of(200, views.of_ship(ship, Clock.now())) }
 
 data BallastPlan is Json { tanks: Ballast }
 
@@ -61,7 +63,7 @@ data Acceptance is Json { offer: Text, stowage: Stowage }
 
 fn accept(caller: SignedIn<Text>, request: Request, acceptance: Acceptance) -> Response {
   database.write(request, caller, (state, tx) => {
-    Created(views.of_ship(state.accept(tx, acceptance.offer, acceptance.stowage))).respond()
+    Created(views.of_ship(state.accept(tx, acceptance.offer, acceptance.stowage), tx.now)).respond()
   })
 }
 
@@ -96,6 +98,16 @@ data WantedRoute is http.Query { call: Route }
 fn forecast(caller: SignedIn<Text>, request: Request, wanted: WantedRoute) -> views.ForecastView {
   database.read(request, state => {
     ship = state.ship_of(caller)
+    ship.check_in_port()
     views.of_forecast(survey.forecast(ship.lading, ship.port, wanted.call))
+  })
+}
+
+data SailingOrder is Json { calls: Route }
+
+// Being held isn't an error: it's saved, and the reply has the survey.
+fn sail(caller: SignedIn<Text>, request: Request, order: SailingOrder) -> Response {
+  database.write(request, caller, (state, tx) => {
+    reply_with(state.command(tx, ship => ship.sail(order.calls, tx.now)))
   })
 }

@@ -2,11 +2,20 @@
 // route reaches only the rows of the player who called it.
 import error
 import server/http { SignedIn }
+import server/jobs
 import server/saved_state { Tx }
 import server/store
 import ./lading { Stowage }
 import ./market { Offer }
 import ./ship { Ship, ShipName, Unloading }
+
+data ShipIndexes { arrives: store.Due }
+
+ShipIndexes is store.Indexes<Text, Ship> {
+  fn add_keys(edit self, _player: Text, ship: Ship) {
+    if ship.status is :at_sea(passage) { @arrives.add(passage.arrives_at) }
+  }
+}
 
 // A player, and the id of an offer that they accepted.
 type LoadKey = (Text, Text)
@@ -18,7 +27,7 @@ UnloadingIndexes is store.Indexes<LoadKey, Unloading> {
 }
 
 pub type State {
-  ships: store.Table<Text, Ship> = store.Table(),  // by player
+  ships: store.Table<Text, Ship, store.InMemory, ShipIndexes> = store.Table(),  // by player
   unloadings: store.Table<LoadKey, Unloading, store.InMemory, UnloadingIndexes> = store.Table(),
 }
 
@@ -83,6 +92,7 @@ pub fn State.offers_for(self, caller: SignedIn<Text>, now: Moment) -> List<Offer
 // The offers at the ship's port that the player hasn't taken yet.
 fn State.open_offers(self, player: Str, now: Moment) -> List<Offer> {
   ship = @ships.get(player) else fail no_ship()
+  ship.check_in_port()
   market.offers(ship.port, now)
     .filter(offer => not ship.lading.carries(offer.id) and not @unloadings.has((player, offer.id)))
 }
@@ -128,6 +138,29 @@ pub fn State.put_ashore(edit self, tx: Tx, id: Str) -> Ship {
   @unloadings.insert((tx.user_id, id), ship.put_ashore(id, tx.now))
   @ships.put(tx.user_id, ship)
   ship
+}
+
+// Brings each ship into port when she's due, for as long as the server runs.
+pub fn add_arrivals(edit router: http.Router<Text>) {
+  database.background(edit router, operator => {
+    jobs.when_due(
+      database,
+      state => state.ships.times(it => it.arrives),
+      (state, tx, player) => {
+        tx.act_for(operator, player)
+        state.arrive(tx)
+      },
+    )
+  })
+}
+
+fn State.arrive(edit self, tx: Tx) {
+  var ship = @ships.get(tx.user_id) else panic("a ship that's due is there")
+  for unloading in ship.arrive() {
+    @unloadings.insert((tx.user_id, unloading.offer.id), unloading)
+  }
+
+  @ships.put(tx.user_id, ship)
 }
 
 // Deletes the rows of a player who has left. The library calls it as that player.

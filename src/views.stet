@@ -6,45 +6,86 @@ import ./hull { CubicMetres, Hold }
 import ./lading { Ballast, Lading, Load, Stowage }
 import ./limits { Limit }
 import ./market { Commodity, Offer }
-import ./ship { Ship, Unloading }
+import ./ship { Detention, Passage, Ship, Unloading }
 import ./stability { Figures }
 import ./survey { Condition, Stage, Survey }
 
 pub data LoadView is Json { offer: format.Flat<OfferView>, stowage: Stowage }
 pub data HoldView is Json { tons: Int, free_m3: CubicMetres }
 
+pub type StatusView = in_port | held | at_sea
+
 pub data ShipView is Json {
   name: Text,
-  port: Port,
+  status: StatusView,
+  port: Port,  // where she is, or the port that she last left
+  voyage: VoyageView?,
+  held: DetentionView?,
+  figures: Figures,
+  findings: List<Finding>,  // about her as she lies in port
   fuel_tons: Int,
   ballast: Ballast,
   cargo: List<LoadView>,
   holds: Map<Hold, HoldView>,
-  figures: Figures,
-  findings: List<Finding>,  // about her as she lies in port
   tons_accepted: Int,
   tons_aboard: Int,
   tons_unloaded: Int,
+  freight_earned: Int,
   fuel_bills: Int,
+  balance: Int,
 }
 
-pub fn of_ship(ship: Ship) -> ShipView {
-  aboard = ship.lading
+pub fn of_ship(ship: Ship, now: Moment) -> ShipView {
+  aboard = ship.lading_at(now)
   figures = aboard.figures()
+  broken: List<Limit> = if ship.status is :at_sea(_) {
+    []
+  } else {
+    limits.broken(figures, ship.port)
+  }
+
   ShipView {
     name: ship.name,
+    status: match ship.status {
+      :in_port => :in_port
+      :held(_) => :held
+      :at_sea(_) => :at_sea
+    },
     port: ship.port,
+    voyage: if ship.status is :at_sea(passage) { of_passage(passage) } else { none },
+    held: if ship.status is :held(detention) { of_detention(detention) } else { none },
+    figures,
+    findings: findings(broken, figures, ship.port),
     fuel_tons: aboard.fuel,
     ballast: aboard.ballast,
     cargo: aboard.cargo.map(of_load),
     holds: Map.of(Hold.all, hold => (hold, of_hold(aboard, hold))),
-    figures,
-    findings: findings(limits.broken(figures, ship.port), figures, ship.port),
     tons_accepted: ship.tons_accepted,
     tons_aboard: aboard.cargo_tons(),
     tons_unloaded: ship.tons_unloaded,
+    freight_earned: ship.freight_earned,
     fuel_bills: ship.fuel_bills,
+    balance: ship.freight_earned - ship.fuel_bills,
   }
+}
+
+pub data VoyageView is Json {
+  to: Port,
+  departed_at: Moment,
+  arrives_at: Moment,
+  onward: List<Port>,
+}
+
+fn of_passage(passage: Passage) -> VoyageView {
+  Passage { to, departed_at, arrives_at, onward } = passage
+  VoyageView { to, departed_at, arrives_at, onward }
+}
+
+pub data DetentionView is Json { since: Moment, survey: SurveyView, onward: List<Port> }
+
+fn of_detention(detention: Detention) -> DetentionView {
+  Detention { since, onward, .. } = detention
+  DetentionView { since, survey: of_survey(detention.survey), onward }
 }
 
 fn of_load(load: Load) -> LoadView {
@@ -79,14 +120,24 @@ pub fn of_offers(offers: [Offer], now: Moment) -> OffersView {
   OffersView { offers: offers.map(of_offer), expire_at: market.next_offers_at(now) }
 }
 
-pub data UnloadingView is Json { offer: format.Flat<OfferView>, unloaded_in: Port, at: Moment }
+pub data UnloadingView is Json {
+  offer: format.Flat<OfferView>,
+  unloaded_in: Port,
+  at: Moment,
+  freight_paid: Int,
+}
 
 pub data UnloadingsView { unloadings: List<UnloadingView>, next: Text? }
 pub UnloadingsView is Json { writes_null = true }
 
 pub fn of_unloading(unloading: Unloading) -> UnloadingView {
   Unloading { offer, port, at } = unloading
-  UnloadingView { offer: format.Flat(of_offer(offer)), unloaded_in: port, at }
+  UnloadingView {
+    offer: format.Flat(of_offer(offer)),
+    unloaded_in: port,
+    at,
+    freight_paid: unloading.freight_paid(),
+  }
 }
 
 pub data Finding is Json { limit: Limit, explanation: Text }
