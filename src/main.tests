@@ -227,10 +227,90 @@ test "an old session needs the password to delete the account" with scenarios {
   })
 }
 
+test "orders that race with a sailing either come before it or are refused" with scenarios {
+  with_server(() => {
+    ann = captain("ann")
+    replies = simulate(only: [], () => {
+      tasks.map_index(2, i => match i {
+        0 => ann.post("/ship/sail", `{"calls":["cinder_quay"]}`)
+        else => ann.put("/ship/ballast", `{"tanks":{"aft_peak":400}}`)
+      })
+    })
+
+    ship = ann.get("/ship")
+    outcome = (replies[1].status(), ship.text_at("status"), ship.json_at("ballast"))
+    expect outcome == (409, "at_sea", "\{}") or outcome == (200, "held", `{"aft_peak":400}`)
+  })
+}
+
+test "whatever fails, a load that's accepted is aboard once" with scenarios {
+  with_server(() => {
+    ann = captain("ann")
+    offers = ann.get("/offers")
+    replies = simulate(() => tasks.map_index(2, i => accept_with_key(ann, offers, i)))
+
+    saved = ann.get("/ship")
+    for i, reply in replies {
+      if reply.end is :status(201) {
+        expect saved.contains("\"{offers.text_at("offers.{i}.id")}\"")
+      }
+    }
+
+    // A client that got no reply can't tell what was saved, so it tries again.
+    for i in 0..2 { expect accept_with_key(ann, offers, i).status() == 201 }
+    tons = offers.int_at("offers.0.tons") + offers.int_at("offers.1.tons")
+    ship = ann.get("/ship")
+    expect ship.int_at("tons_accepted") == tons and ship.int_at("tons_aboard") == tons
+  })
+}
+
+fn accept_with_key(player: TestClient, offers: Reply, position: Int) -> Reply {
+  player.with_header("idempotency-key", "key-{position}")
+    .post("/ship/cargo", acceptance(offers, position))
+}
+
+test "whatever fails as she arrives, the load is recorded and paid for once" with scenarios {
+  with_server(() => {
+    ann = captain("ann")
+    freight = load_for_cinder_quay(ann)
+    sailed = ann.post("/ship/sail", `{"calls":["cinder_quay","saltwick"]}`)
+    wait(49h - 2s)
+    simulate(() => wait(5s))
+    wait(5m)
+
+    ship = ann.get("/ship")
+    expect ship.text_at("voyage.to") == "saltwick" and ship.int_at("fuel_tons") == 202
+    expect ship.text_at("voyage.departed_at") == sailed.text_at("voyage.arrives_at")
+    expect ship.int_at("freight_earned") == freight
+    expect ship.int_at("tons_unloaded") == sailed.int_at("tons_aboard")
+    expect ann.get("/ship/unloadings").int_at("unloadings.size") == 1
+  })
+}
+
+test "a player can leave while their ship is at sea" with scenarios {
+  with_server(() => {
+    (ann, bo) = (captain("ann"), captain("bo"))
+    for player in [ann, bo] {
+      _ = load_for_cinder_quay(player)
+      expect player.post("/ship/sail", `{"calls":["cinder_quay"]}`).text_at("status") == "at_sea"
+    }
+
+    expect ann.delete("/me").status() == 204
+    wait(3 * day)
+    expect sign_up("ann").get("/ship").text_at("error") == "no_ship"
+    expect bo.get("/ship").text_at("port") == "cinder_quay"
+  })
+}
+
 // ## Tests that find every route by themselves
 
 fn set_up_customer(name: Str) -> Customer {
   (owner, spare) = (captain(name), log_in(name))
+
+  // She's held, which leaves her in port for the other routes.
+  expect owner.put("/ship/ballast", `{"tanks":{"aft_peak":400}}`).status() == 200
+  expect owner.post("/ship/sail", `{"calls":["cinder_quay"]}`).text_at("status") == "held"
+
   expect owner.put("/ship/ballast", `{"tanks":{"fore_peak":100,"aft_peak":10}}`).status() == 200
   expect owner.put("/ship/fuel", `{"tons":320}`).status() == 200
 

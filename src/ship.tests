@@ -152,3 +152,10 @@ test "fuel burns by the hour, whatever the clock does" {
   times = [start - 5h, start + 59m, start + 10h, start + 49h, start + 9000h]
   expect times.map(now => ship.lading_at(now).fuel) == [300, 300, 280, 202, 202]
 }
+
+// These make ships that no order could, for the tests of the store's rules.
+pub fn with_fuel(ship: Ship, fuel: Fuel) -> Ship {
+  Ship { ..ship, lading: Lading { ..ship.lading, fuel } }
+}
+
+pub fn with_earnings(ship: Ship, freight_earned: Int) -> Ship { Ship { ..ship, freight_earned } }

@@ -8,6 +8,7 @@ import server/store
 import ./lading { Stowage }
 import ./market { Offer }
 import ./ship { Ship, ShipName, Unloading }
+import ./survey
 
 data ShipIndexes { arrives: store.Due }
 
@@ -46,10 +47,12 @@ pub State is saved_state.Stored {
     tx.guard_rule("a player can change only their own ship", only_own_rows)
 
     guard_cargo(before, after, edit tx)
+    guard_voyage(before, after, edit tx)
   }
 }
 
-// These hold for as long as the player has a ship, which is until they leave the game.
+// The rest hold for as long as the player has a ship, which is until they leave the game.
+
 fn guard_cargo(before: State, after: State, edit tx: Tx) {
   ship = after.ships.get(tx.user_id) else return
   was_aboard = before.ships.get(tx.user_id)?.lading.cargo.map(load => copy load.offer) else []
@@ -75,6 +78,29 @@ fn guard_cargo(before: State, after: State, edit tx: Tx) {
   newly_recorded = after.unloadings.total_change(before.unloadings, record => record.offer.tons)
   newly_unloaded = ship.tons_unloaded - (before.ships.get(tx.user_id)?.tons_unloaded else 0)
   tx.guard_rule("the tons unloaded match the records", newly_recorded == newly_unloaded)
+
+  newly_owed = after.unloadings.total_change(before.unloadings, record => record.freight_paid())
+  newly_earned = ship.freight_earned - (before.ships.get(tx.user_id)?.freight_earned else 0)
+  tx.guard_rule("the freight earned matches the records", newly_owed == newly_earned)
+}
+
+fn guard_voyage(before: State, after: State, edit tx: Tx) {
+  ship = after.ships.get(tx.user_id) else return
+  earlier = before.ships.get(tx.user_id)
+  if earlier == ship { return }
+
+  is_due = if earlier?.status is some(:at_sea(passage)) {
+    passage.arrives_at <= tx.now
+  } else {
+    true
+  }
+
+  tx.guard_rule("a ship at sea doesn't change until she's due", is_due)
+
+  if ship.status is :at_sea(passage) {
+    leg = survey.of_leg(ship.lading, ship.port, passage.to)
+    tx.guard_rule("a ship goes to sea only with a clear survey", leg.is_clear())
+  }
 }
 
 fn no_ship() -> error.Error {

@@ -87,6 +87,36 @@ test "the tons unloaded match the records" {
   expect uncounted == "the tons unloaded match the records"
 }
 
+fn at_sea() -> Ship {
+  var ship = laden()
+  ship.sail([:cinder_quay], Moment.epoch() - 49h + 1ms)
+  ship
+}
+
+test "a ship at sea doesn't change until she's due" {
+  expect broken_rule(with_anns(at_sea()), "ann", state => state.arrive(anns_tx()))
+    == "a ship at sea doesn't change until she's due"
+
+  var due = laden()
+  due.sail([:cinder_quay], Moment.epoch() - 49h)
+  expect broken_rule(with_anns(due), "ann", state => state.arrive(anns_tx())) is none
+}
+
+test "a ship goes to sea only with a clear survey" {
+  before = with_anns(laden())
+  expect broken_rule(before, "ann", state => state.ships.put("ann", at_sea())) is none
+
+  forged = ship.with_fuel(at_sea(), 97)
+  expect broken_rule(before, "ann", state => state.ships.put("ann", forged))
+    == "a ship goes to sea only with a clear survey"
+}
+
+test "the freight earned matches the records" {
+  overpaid = ship.with_earnings(laden(), 1)
+  expect broken_rule(with_anns(laden()), "ann", state => state.ships.put("ann", overpaid))
+    == "the freight earned matches the records"
+}
+
 test "a player who leaves takes only their own rows" {
   var before = State {}, tx = anns_tx()
   for player in ["ann", "anne"] {
