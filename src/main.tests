@@ -42,6 +42,17 @@ fn acceptance(offers: Reply, position: Int) -> Text {
     .finish()
 }
 
+test "anyone can read the handbook" with scenarios {
+  with_server(() => {
+    handbook = anonymous().get("/handbook")
+    expect handbook.json_at("limits.min_gm_m") == "0.30"
+    expect handbook.json_at("holds.lower_1_port")
+      == `{"capacity_m3":800.0,"centre":{"forward_m":30,"starboard_m":-4,"height_m":4.00}}`
+    expect handbook.int_at("fuel_tanks.centre.forward_m") == -50
+    expect handbook.int_at("ports.saltwick.hours_to.cinder_quay") == 49
+  })
+}
+
 test "a player has one ship, which survives a crash" with scenarios {
   with_server(() => {
     ann = sign_up("ann")
@@ -309,7 +320,8 @@ fn set_up_customer(name: Str) -> Customer {
 
   // She's held, which leaves her in port for the other routes.
   expect owner.put("/ship/ballast", `{"tanks":{"aft_peak":400}}`).status() == 200
-  expect owner.post("/ship/sail", `{"calls":["cinder_quay"]}`).text_at("status") == "held"
+  expect owner.post("/ship/sail", `{"calls":["cinder_quay","saltwick"]}`).text_at("status")
+    == "held"
 
   expect owner.put("/ship/ballast", `{"tanks":{"fore_peak":100,"aft_peak":10}}`).status() == 200
   expect owner.put("/ship/fuel", `{"tons":320}`).status() == 200
@@ -324,7 +336,7 @@ fn set_up_customer(name: Str) -> Customer {
 
   expect owner.put("/ship/stowage", json.object().object("loads", plan).finish()).status() == 200
   expect owner.post("/ship/cargo/{offers.text_at("offers.1.id")}/unload", "").status() == 200
-  expect owner.get("/ship/survey?call=cinder_quay&call=saltwick").status() == 200
+  expect owner.get("/ship/survey?call=cinder_quay").status() == 200
   Customer { people: [owner], leavers: [(spare, spare.new_request("POST", "/logout", ""))] }
 }
 
@@ -346,5 +358,8 @@ test "nobody else can tell that Ann has a ship" with scenarios {
       outsiders: [bo, anonymous()],
       () => ann.post("/ship", `{"name":"Plimsoll"}`),
     )
+
+    // If this were in the set-up, every pair of words would be tried as its ports.
+    worlds.also_get(["/ship/survey?call=cinder_quay&call=saltwick"])
   })
 }

@@ -1,7 +1,8 @@
 // The game's routes. Each reads a request, and leaves the decisions to the ship.
 import json { Json }
-import server/http { Created, Request, Response, SignedIn }
+import server/http { Anyone, Created, Request, Response, SignedIn }
 import server/verbs { Verbs }
+import ./handbook { Handbook }
 import ./hull { Fuel }
 import ./lading { Ballast, Stowage }
 import ./ship { Ship, ShipName }
@@ -10,6 +11,7 @@ import ./survey { Route }
 import ./views
 
 pub fn add_routes(edit router: http.Router<Text>) {
+  router.read("GET /handbook", (_: Anyone) => Handbook())
   router.write("POST /ship", launch)
   router.read("GET /ship", show_ship)
   router.read("GET /offers", list_offers)
