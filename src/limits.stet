@@ -7,7 +7,7 @@ pub const load_line_m: Metres = 7.00
 pub const max_trim_m: Metres = 2.00
 pub const min_gm_m: Metres = 0.30
 pub const max_list_degrees: Degrees = 3.0
-pub const max_bending_tm = 25_000
+pub const max_bending_tm = 30_000
 
 pub type Limit = load_line | port_depth | trim | stability | list | bending
 pub Limit is Json

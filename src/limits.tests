@@ -6,7 +6,7 @@ const at_the_limits = Figures {
   trim_m: 2.00,
   gm_m: 0.30,
   list_degrees: 3.0,
-  bending_tm: 25_000,
+  bending_tm: 30_000,
   bending_at_m: 60,
 }
 
@@ -19,7 +19,7 @@ fn finding(figures: Figures, port: Port = :saltwick) -> (Limit, Text) {
 
 test "a figure that's exactly at its limit passes" {
   expect broken(at_the_limits, :saltwick).is_empty()
-  mirrored = Figures { ..at_the_limits, trim_m: -2.00, list_degrees: -3.0, bending_tm: -25_000 }
+  mirrored = Figures { ..at_the_limits, trim_m: -2.00, list_degrees: -3.0, bending_tm: -30_000 }
   expect broken(mirrored, :saltwick).is_empty()
 }
 
@@ -55,8 +55,8 @@ test "unstable" {
 }
 
 test "bent" {
-  (hogging, hog_text) = finding(Figures { ..at_the_limits, bending_tm: 25_001 })
-  expect hogging == :bending and hog_text.starts_with("She hogs by 25,001 t·m, 60 m from the stern")
-  (sagging, sag_text) = finding(Figures { ..at_the_limits, bending_tm: -25_001 })
+  (hogging, hog_text) = finding(Figures { ..at_the_limits, bending_tm: 30_001 })
+  expect hogging == :bending and hog_text.starts_with("She hogs by 30,001 t·m, 60 m from the stern")
+  (sagging, sag_text) = finding(Figures { ..at_the_limits, bending_tm: -30_001 })
   expect sagging == :bending and sag_text.ends_with("Move weight toward her ends.")
 }

@@ -229,6 +229,16 @@ test "a ship that's outside the limits is held where she lies" with scenarios {
   })
 }
 
+test "a fault that lasts the whole leg is given as one reason" with scenarios {
+  with_server(() => {
+    ann = captain("ann")
+    expect ann.put("/ship/ballast", `{"tanks":{"aft_peak":400}}`).status() == 200
+    forecast = ann.get("/ship/survey?call=cinder_quay")
+    expect forecast.text_at("legs.0.conditions.2.findings.0.limit") == "trim"
+    expect forecast.int_at("legs.0.reasons.size") == 1
+  })
+}
+
 test "an old session needs the password to delete the account" with scenarios {
   with_server(() => {
     ann = captain("ann")

@@ -58,6 +58,19 @@ test "she's held if she's too deep for the port at either end of the leg" {
   expect faults(of_leg(aboard, :tern_shoals, :saltwick)) == [[:port_depth], [], []]
 }
 
+test "she can be loaded to her load line, if the weight is toward her ends" {
+  by_section: [Tons; 6] = [0, 1600, 850, 850, 1700, 0]
+  lower_holds = Hold.all.filter(hold => hold.across_m != 0)
+  stowed = laden(176, lower_holds.map(hold => (hold, by_section[hold.section], Port.cinder_quay)))
+  leg = of_leg(stowed, :saltwick, :cinder_quay)
+  expect leg.is_clear() and leg.conditions[0].figures.draught_m == 7.00
+  expect faults(of_leg(Lading { ..stowed, fuel: 177 }, :saltwick, :cinder_quay))
+    == [[:load_line], [], []]
+
+  evenly = laden(176, lower_holds.map(hold => (hold, 1250, Port.cinder_quay)))
+  expect faults(of_leg(evenly, :saltwick, :cinder_quay)) == [[:bending], [:bending], []]
+}
+
 test "a forecast carries fuel and cargo from leg to leg, and stops where she'd be held" {
   aboard = laden(300, [(:upper_2, 500, :cinder_quay), (:upper_3, 300, :port_amber)])
   legs = forecast(aboard, :saltwick, [:cinder_quay, :old_meridian, :port_amber, :saltwick])

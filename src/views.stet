@@ -158,15 +158,20 @@ pub data SurveyView is Json {
   from: Port,
   to: Port,
   cleared: Bool,
-  reasons: List<Text>,  // why she isn't cleared, in the order that they would arise
+  reasons: List<Text>,  // each fault once, at the stage where it would first arise
   conditions: List<ConditionView>,
 }
 
 fn of_survey(leg: Survey) -> SurveyView {
   conditions = leg.conditions.map(of_condition)
-  var reasons = conditions.flat_map(condition => {
-    condition.findings.map(finding => "{occasion(condition)}: {finding.explanation}")
-  })
+  var reasons = List<Text>(), reported = List<Limit>()
+  for condition in conditions {
+    for finding in condition.findings {
+      if reported.has(finding.limit) { continue }
+      reported.push(finding.limit)
+      reasons.push("{occasion(condition)}: {finding.explanation}")
+    }
+  }
 
   if leg.fuel_short > 0 {
     reasons.push("She needs {leg.fuel_short} t more fuel to reach {leg.to.title}.")
