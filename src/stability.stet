@@ -5,6 +5,7 @@
 import json { Json }
 import ./chart { Metres }
 import ./hull { Fuel, Place, length_m, section_count, section_length_m, tons_per_metre }
+import ./seaworthy
 
 pub type Degrees = Decimal(1)
 
@@ -44,9 +45,22 @@ pub data Figures {
 pub Figures is Json { writes_null = true }
 
 pub fn figures(without_fuel: Weights, fuel: Fuel) -> Figures {
+  require without_fuel.tons() > 0
+  claim (result.draught_m <= 7.00) == seaworthy.is_above_load_line(without_fuel, fuel)
+  claim (result.trim_m.abs() <= 2.00) == seaworthy.is_trimmed(without_fuel, fuel)
+  claim (result.gm_m >= 0.30) == seaworthy.is_stable(without_fuel, fuel)
+  claim (result.list_degrees is some(list) and list.abs() <= 3.0)
+    == seaworthy.is_upright(without_fuel, fuel)
+  claim (result.bending_tm.abs() <= 30_000) == seaworthy.is_unstrained(without_fuel, fuel)
+  claim every port: chart.Port {
+    (result.draught_aft_m <= port.depth and result.draught_forward_m <= port.depth)
+      == seaworthy.fits(without_fuel, fuel, port)
+  }
+
   var weights = without_fuel
   weights.add(hull.fuel_place, fuel)
-  weights.free_surface_tm += hull.fuel_free_surface_tm
+  prove seaworthy.displacement(weights, 0) == seaworthy.displacement(without_fuel, fuel)
+  prove seaworthy.righting(weights, 0) == seaworthy.righting(without_fuel, fuel)
 
   (tons, moment) = (weights.tons(), weights.trimming_moment_tm())
 
@@ -68,11 +82,16 @@ pub fn figures(without_fuel: Weights, fuel: Fuel) -> Figures {
 
 fn divide_away_from_zero(amount: Int, divisor: Int) -> Int {
   require divisor > 0
+  claim (result.abs() - 1) * divisor < amount.abs() <= result.abs() * divisor
 
   if amount < 0 { amount.floor_div(divisor) } else { amount.ceil_div(divisor) }
 }
 
-fn Weights.tons(self) -> Int { @section_tons.sum() }
+fn Weights.tons(self) -> Int {
+  claim result == seaworthy.displacement(self, 0)
+
+  @section_tons.sum()
+}
 
 // About amidships, and positive by the head.
 fn Weights.trimming_moment_tm(self) -> Int {
@@ -87,16 +106,20 @@ const stiffness_scale = 200 * tons_per_metre
 // Displacement × GM in ton-metres, times `stiffness_scale`. For a box, GM is
 // draught / 2 + beam² / (12 × draught) - the height of the center of gravity.
 fn Weights.stiffness(self) -> Int {
+  claim result == seaworthy.righting(self, 0)
+
   beam_term_tm = hull.beam_m * hull.beam_m * tons_per_metre / 12
   tons = @tons()
   100 * tons * tons
-    + stiffness_scale * (beam_term_tm - @free_surface_tm)
+    + stiffness_scale * (beam_term_tm - @free_surface_tm - hull.fuel_free_surface_tm)
     - stiffness_scale / 100 * @height_moment_tcm
 }
 
 // The small-angle rule, 57.3 × heeling moment / (displacement × GM). It's no guide to a list of
 // over 30 degrees, so the game counts that as rolling over.
 fn Weights.list_degrees(self) -> Degrees? {
+  claim (result is some(list) and list.abs() <= 3.0) == seaworthy.is_upright(self, 0)
+
   stiffness = @stiffness()
   if stiffness <= 0 { return none }
   tenths = divide_away_from_zero(573 * stiffness_scale * @heeling_moment_tm, stiffness)
@@ -109,8 +132,14 @@ const bending_scale = length_m * length_m * length_m
 
 // Reads the hull at every metre, and returns the worst bending and where it is.
 fn Weights.worst_bending(self) -> (Int, Int) {
+  claim every x in 0..length_m { seaworthy.hogging(self, 0, x).abs() <= result.0.abs() }
+  claim 0 <= result.1 < length_m and result.0 == seaworthy.hogging(self, 0, result.1)
+
   var worst = 0, worst_at = 0
   for at in 0..length_m {
+    invariant every x in 0..at { seaworthy.hogging(self, 0, x).abs() <= worst.abs() }
+    invariant 0 <= worst_at < length_m and worst == seaworthy.hogging(self, 0, worst_at)
+
     bending = @bending(at)
     if bending.abs() > worst.abs() {
       worst = bending
@@ -124,6 +153,8 @@ fn Weights.worst_bending(self) -> (Int, Int) {
 // The moment of the weight that's aft of this point, less that of the buoyancy there, in
 // ton-metres times `bending_scale`. Buoyancy follows the draught, which is a straight line.
 fn Weights.bending(self, at: Int) -> Int {
+  claim result == seaworthy.hogging(self, 0, at)
+
   tons = @section_tons
   weight = tons[0] * leverage(at)
     + tons[1] * leverage(at - 20)

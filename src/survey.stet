@@ -5,6 +5,7 @@ import ./chart { Port }
 import ./hull { Fuel }
 import ./lading { Lading }
 import ./limits { Limit }
+import ./seaworthy
 import ./stability { Figures }
 
 // `discharged` is after the cargo for the port of arrival has come off. She gets there with nobody
@@ -39,6 +40,10 @@ pub fn of_leg(aboard: Lading, from: Port, to: Port) -> Survey {
 }
 
 fn inspect(stage: Stage, aboard: Lading, port: Port) -> Condition {
+  claim result.broken.is_empty()
+    == (seaworthy.is_seaworthy(aboard.weights(), aboard.fuel)
+      and seaworthy.fits(aboard.weights(), aboard.fuel, port))
+
   figures = aboard.figures()
   Condition { stage, port, fuel: aboard.fuel, figures, broken: limits.broken(figures, port) }
 }
