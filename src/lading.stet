@@ -3,6 +3,7 @@ import error
 import ./chart { Port }
 import ./hull { CubicMetres, Fuel, Hold, Tank, Tons }
 import ./market { Offer }
+import ./seaworthy
 import ./stability { Figures, Weights }
 
 // The seawater in each tank. One that isn't listed is empty.
@@ -66,6 +67,8 @@ pub fn check_room(cargo: [Load]) {
 pub fn Lading.figures(self) -> Figures { stability.figures(@weights(), @fuel) }
 
 pub fn Lading.weights(self) -> Weights {
+  claim seaworthy.displacement(result, 0) >= 3600
+
   var weights = Weights.light_ship()
   for hold in Hold.all { weights.add(hold.place(), @tons_in(hold)) }
   for tank in Tank.all {

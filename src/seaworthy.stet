@@ -77,3 +77,32 @@ pub spec fn fits(weights: Weights, fuel: Int, port: Port) -> Bool {
   100 * (20 * displacement(weights, fuel) + moment_forward(weights, fuel).abs())
     <= 39_360 * port.depth.units
 }
+
+pub spec fn is_safe_at(weights: Weights, fuel: Int, port: Port) -> Bool {
+  is_seaworthy(weights, fuel) and fits(weights, fuel, port)
+}
+
+// The survey looks only at the two ends of a passage. That's enough: nothing between is worse.
+pub proof fn safe_all_the_way(weights: Weights, departure: Int, midway: Int, arrival: Int) {
+  require displacement(weights, 0) >= 3600, 0 <= arrival <= midway <= departure
+  require is_seaworthy(weights, departure), is_seaworthy(weights, arrival)
+  claim is_seaworthy(weights, midway)
+
+  // Fuel lies so low that she only gains stability with each ton of it.
+  prove righting(weights, midway) - righting(weights, arrival) >= 118_080 * (midway - arrival)
+  prove every x in 0..120 { hogging(weights, midway, x).abs() <= 30_000 * 1_728_000 } by {
+    bends_between(weights, departure, midway, arrival, x)
+  }
+}
+
+// Each ton of fuel changes the bending at a point by the same amount.
+proof fn bends_between(weights: Weights, departure: Int, midway: Int, arrival: Int, x: Int) {
+  require arrival <= midway <= departure
+  claim hogging(weights, midway, x).abs()
+    <= max(hogging(weights, departure, x).abs(), hogging(weights, arrival, x).abs())
+
+  spec per_ton = 43_200 * lever(x, 0) - 7200 * x * x + 50 * x * x * (2 * x - 360)
+  prove hogging(weights, midway, x) == hogging(weights, arrival, x) + (midway - arrival) * per_ton
+  prove hogging(weights, departure, x)
+    == hogging(weights, midway, x) + (departure - midway) * per_ton
+}

@@ -39,11 +39,29 @@ pub type Ship {
   pub readonly freight_earned: Int = 0,
   pub readonly fuel_bills: Int = 0,
 }
+  // Every ton accepted is either aboard or unloaded.
+  claim @tons_accepted == @lading.cargo.sum(load => Int(load.offer.tons)) + @tons_unloaded
+
+  // Whatever leaves her at sea has either changed nothing, or had a clear survey of just what she
+  // now carries.
+  claim every method {
+    if @status is :at_sea(passage) {
+      identical(self, old self) or survey.of_leg(@lading, @port, passage.to).is_clear()
+    }
+  }
+
+  claim every method except [arrive] {
+    if old @status is :at_sea(_) { identical(self, old self) }
+  }
+
+  claim every method except [arrive] { @freight_earned == old @freight_earned }
 
 pub Ship is store.Row
 pub Ship is Equal
 
 pub fn Ship.new(take name: ShipName) -> Ship {
+  claim result.status is :in_port
+
   Ship { name, lading: Lading { fuel: starting_fuel } }
 }
 
@@ -115,9 +133,26 @@ fn not_aboard() -> error.Error {
 
 // She puts to sea if the survey of the first leg is clear, and is otherwise held.
 pub fn Ship.sail(edit self, route: Route, now: Moment) {
+  claim succeeds
+    == (old @status is not :at_sea(_)
+      and route[0] != @port
+      and every at in 1..route.size { route[at] != route[at - 1] })
+  claim if succeeds {
+    follows_survey(@status, survey.of_leg(@lading, @port, route[0]))
+  }
+
   @check_in_port()
   survey.check_route(@port, route)
   @status = clearance(@lading, @port, route[0], route[1..], now)
+}
+
+// She's at sea if the survey is clear, and is otherwise held with that survey.
+spec fn follows_survey(status: Status, leg: Survey) -> Bool {
+  match status {
+    :at_sea(passage) => leg.is_clear() and passage.to == leg.to
+    :held(detention) => not leg.is_clear() and detention.survey == leg
+    :in_port => false
+  }
 }
 
 // This is the only way to sea.
@@ -134,6 +169,22 @@ fn clearance(aboard: Lading, from: Port, to: Port, onward: [Port], now: Moment) 
 // Ends her passage, unloads the cargo for this port, and asks for clearance to the next. It all
 // happens as of when she was due, so a server that was down doesn't delay her.
 pub fn Ship.arrive(edit self) -> List<Unloading> {
+  // She ends up just as the survey of this leg foresaw, and is paid for what came off.
+  claim @lading.cargo == (old @lading.cargo).filter(load => load.offer.destination != @port)
+  claim @freight_earned
+    == old @freight_earned + (old @lading.cargo).sum(load => if load.offer.destination == @port {
+      load.offer.freight
+    } else {
+      0
+    })
+
+  claim if old @status is :at_sea(passage) { @port == passage.to }
+  claim @lading.fuel == old @lading.fuel - 2 * chart.hours_between(old @port, @port)
+  claim identical(@lading.ballast, old @lading.ballast)
+  claim if old @status is :at_sea(passage) and passage.onward.first() is some(next) {
+    follows_survey(@status, survey.of_leg(@lading, @port, next))
+  }
+
   :at_sea(passage) = @status else panic("only a ship at sea can arrive")
   Passage { to, arrives_at, onward, .. } = passage
 

@@ -5,7 +5,7 @@ import ./chart { Port }
 import ./hull { Fuel }
 import ./lading { Lading }
 import ./limits { Limit }
-import ./seaworthy
+import ./seaworthy { is_safe_at, is_seaworthy }
 import ./stability { Figures }
 
 // `discharged` is after the cargo for the port of arrival has come off. She gets there with nobody
@@ -27,6 +27,14 @@ pub fn fuel_needed(from: Port, to: Port) -> Int {
 }
 
 pub fn of_leg(aboard: Lading, from: Port, to: Port) -> Survey {
+  spec left = aboard.fuel - 2 * chart.hours_between(from, to)
+  spec onward_cargo = aboard.cargo.filter(load => load.offer.destination != to)
+  claim result.is_clear()
+    == (left >= 0
+      and is_safe_at(aboard.weights(), aboard.fuel, from)
+      and is_safe_at(aboard.weights(), left, to)
+      and is_safe_at(Lading { ..aboard, cargo: onward_cargo }.weights(), left, to))
+
   departure = inspect(:departure, aboard, from)
   needed = fuel_needed(from, to)
   if aboard.fuel < needed {
@@ -39,10 +47,21 @@ pub fn of_leg(aboard: Lading, from: Port, to: Port) -> Survey {
   Survey { from, to, fuel_short: 0, conditions: [departure, arrival, discharged] }
 }
 
+// A ship that's cleared is seaworthy with any fuel that she'll have on the way.
+pub proof fn clear_all_the_way(aboard: Lading, from: Port, to: Port, burned: Int) {
+  require of_leg(aboard, from, to).is_clear(), 0 <= burned <= fuel_needed(from, to)
+  claim is_seaworthy(aboard.weights(), aboard.fuel - burned)
+
+  seaworthy.safe_all_the_way(
+    aboard.weights(),
+    aboard.fuel,
+    aboard.fuel - burned,
+    aboard.fuel - fuel_needed(from, to),
+  )
+}
+
 fn inspect(stage: Stage, aboard: Lading, port: Port) -> Condition {
-  claim result.broken.is_empty()
-    == (seaworthy.is_seaworthy(aboard.weights(), aboard.fuel)
-      and seaworthy.fits(aboard.weights(), aboard.fuel, port))
+  claim result.broken.is_empty() == is_safe_at(aboard.weights(), aboard.fuel, port)
 
   figures = aboard.figures()
   Condition { stage, port, fuel: aboard.fuel, figures, broken: limits.broken(figures, port) }
