@@ -69,13 +69,46 @@ pub fn Lading.figures(self) -> Figures { stability.figures(@weights(), @fuel) }
 pub fn Lading.weights(self) -> Weights {
   claim seaworthy.displacement(result, 0) >= 3600
 
+  // No ton aboard is left out of the reckoning, or counted twice.
+  claim seaworthy.displacement(result, 0)
+    == 3600
+      + @cargo.sum(load => Int(load.offer.tons))
+      + Tank.all.sum(tank => Int(@ballast.get(tank) else 0))
+
+  proof holds_add_up(@cargo)
   var weights = Weights.light_ship()
-  for hold in Hold.all { weights.add(hold.place(), @tons_in(hold)) }
-  for tank in Tank.all {
+  for done, hold in Hold.all {
+    invariant seaworthy.displacement(weights, 0)
+      == 3600 + Hold.all[..done].sum(it => tons_held(@cargo, it))
+
+    weights.add(hold.place(), @tons_in(hold))
+  }
+
+  for done, tank in Tank.all {
+    invariant seaworthy.displacement(weights, 0)
+      == 3600
+        + @cargo.sum(load => Int(load.offer.tons))
+        + Tank.all[..done].sum(it => Int(@ballast.get(it) else 0))
+
     tons = @ballast.get(tank) else 0
     weights.add(tank.place(), tons)
     if 0 < tons < tank.capacity { weights.free_surface_tm += tank.free_surface_tm }
   }
 
   weights
+}
+
+spec fn tons_held(cargo: [Load], hold: Hold) -> Int { cargo.sum(load => load.tons_in(hold)) }
+
+// Adding up the cargo hold by hold gives the same as adding it up load by load.
+proof fn holds_add_up(cargo: [Load]) {
+  claim Hold.all.sum(hold => tons_held(cargo, hold)) == cargo.sum(load => Int(load.offer.tons))
+
+  if cargo.last() is some(last) {
+    earlier = cargo[..cargo.size - 1]
+    holds_add_up(earlier)
+    prove every hold in Hold.all {
+      tons_held(cargo, hold) == tons_held(earlier, hold) + last.tons_in(hold)
+    }
+  }
 }

@@ -141,6 +141,8 @@ pub fn Ship.sail(edit self, route: Route, now: Moment) {
     follows_survey(@status, survey.of_leg(@lading, @port, route[0]))
   }
 
+  claim identical(self, Ship { ..old self, status: @status })
+
   @check_in_port()
   survey.check_route(@port, route)
   @status = clearance(@lading, @port, route[0], route[1..], now)
