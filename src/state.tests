@@ -1,7 +1,10 @@
 // These tests break each rule in `State.rules` on purpose. The routes never do, so nothing else
 // would notice if a rule were weakened or removed.
 
+import ./chart { Port }
 import ./fixtures { load_for, stow }
+import ./hull { Hold, Tank }
+import ./limits
 
 // Returns the name of the rule that `player` would break by making this edit.
 fn broken_rule(before: State, player: Str, make_edit: fn(edit State)) -> Text? {
@@ -128,4 +131,133 @@ test "a player who leaves takes only their own rows" {
   before.remove_member(edit tx, "ann")
   expect before.ships.all().keys() == ["anne"]
   expect before.unloadings.all().keys() == [("anne", ore().id)]
+}
+
+// ## Whole games
+
+type Pick = Int where 0 <= it < 15
+
+type Move =
+  | accept(Pick)
+  | restow(Pick, Hold)
+  | put_ashore(Pick)
+  | ballast(Tank, u8)
+  | refuel
+  | sail(Port, Port)
+  | deliver(Pick)
+
+// Shares a load evenly between all twelve holds, with the odd tons on the centreline.
+fn evenly(tons: Int) -> Stowage {
+  Map.of(
+    Hold.all,
+    hold => (hold, hull.Tons(tons / 12 + if hold == :upper_2 { tons % 12 } else { 0 })),
+  )
+}
+
+fn make_move(edit state: State, tx: Tx, move: Move) {
+  now_ship = state.ships.get("ann") else panic("Ann has a ship")
+  cargo = now_ship.lading.cargo
+  match move {
+    :accept(pick) => {
+      offer = market.offers(now_ship.port, tx.now)[pick]
+      _ = state.accept(tx, offer.id, evenly(offer.tons))
+    }
+    :restow(pick, hold) => if cargo.get(pick % 3) is some(load) {
+      plan = Map.of_pairs([(copy load.offer.id, stow([(hold, load.offer.tons)]))])
+      _ = state.command(tx, it => it.restow(plan))
+    }
+    :put_ashore(pick) => if cargo.get(pick % 3) is some(load) {
+      _ = state.put_ashore(tx, load.offer.id)
+    }
+    :ballast(tank, tons) =>
+      _ = state.command(tx, it => it.set_ballast(Map.of_pairs([(tank, hull.Tons(tons))])))
+    :refuel => _ = state.command(tx, it => it.fill_fuel_to(340))
+    :sail(first, second) => _ = state.command(tx, it => it.sail([first, second], tx.now))
+    :deliver(pick) => if cargo.get(pick % 3) is some(load) {
+      _ = state.command(tx, it => it.sail([load.offer.destination], tx.now))
+    }
+  }
+}
+
+// Makes a change as the store would. One that's refused saves nothing, and none may break a rule.
+fn change(edit state: State, now: Moment, make_edit: fn(edit State, Tx) fails error.Error) {
+  var after = copy state, tx = saved_state.fake_tx("ann", now)
+  make_edit(edit after, tx) catch e {
+    expect 400 <= e.status < 500
+    return
+  }
+
+  saved_state.run_rules(state, after, edit tx)
+  expect tx.broken_rule is none
+  state = after
+}
+
+fn anns_ship(state: State) -> Ship { state.ships.get("ann") else panic("Ann has a ship") }
+
+test "in any game, she's safe at every hour and port, and the books balance" (
+  moves: [Move; 24],
+  day: u16,
+) {
+  var state = with_anns(Ship("Plimsoll"))
+  var now = Moment.epoch() + 24h * day
+  var accepted = Map<Text, Offer>()
+  for move in moves {
+    change(edit state, now, (after, tx) => make_move(edit after, tx, move))
+    for load in anns_ship(state).lading.cargo { accepted[load.offer.id] = load.offer }
+
+    while anns_ship(state).status is :at_sea(passage) {
+      while now < passage.arrives_at {
+        broken = limits.broken(anns_ship(state).lading_at(now).figures(), :saltwick)
+        expect broken.is_empty()
+        now += 1h
+      }
+
+      change(edit state, now, (after, tx) => after.arrive(tx))
+      expect limits.broken(anns_ship(state).lading.figures(), passage.to).is_empty()
+      expect anns_ship(state).lading.cargo.all(load => load.offer.destination != passage.to)
+    }
+
+    at_rest = anns_ship(state)
+    var earned = 0
+    for id, offer in accepted {
+      record = state.unloadings.get(("ann", id))
+      expect at_rest.lading.carries(id) == (record is none)
+      if record?.port == offer.destination { earned += offer.freight }
+    }
+
+    expect at_rest.freight_earned == earned
+    expect at_rest.tons_accepted == accepted.values().sum(offer => Int(offer.tons))
+    for hold in Hold.all {
+      expect lading.volume_in(at_rest.lading.cargo, hold) <= hold.capacity
+    }
+  }
+}
+
+test "the most loads that she can hold are all accounted for" {
+  var full = Ship("Plimsoll"), state = State {}
+  lower_holds = Hold.all.filter(hold => hold.across_m != 0)
+  for number in 0..152 {
+    hold = if number < 80 { lower_holds[number % 8] } else { Hold.all[3 * (number % 4)] }
+    full.accept(Offer { ..load_for(:cinder_quay, 200), id: "{number}" }, stow([(hold, 200)]))
+  }
+
+  // Every hold is full, and she's far too deep. She sails once all but 32 loads are ashore.
+  state.ships.put("ann", full)
+  change(
+    edit state,
+    Moment.epoch(),
+    (after, tx) => _ = after.command(tx, it => it.sail([:cinder_quay], tx.now)),
+  )
+  expect anns_ship(state).status is :held(_)
+  for number in 32..152 {
+    change(edit state, Moment.epoch(), (after, tx) => _ = after.put_ashore(tx, "{number}"))
+  }
+
+  change(
+    edit state,
+    Moment.epoch(),
+    (after, tx) => _ = after.command(tx, it => it.sail([:cinder_quay], tx.now)),
+  )
+  change(edit state, Moment.epoch() + 49h, (after, tx) => after.arrive(tx))
+  expect state.unloadings.size() == 152 and anns_ship(state).freight_earned == 32 * 2000
 }
