@@ -31,7 +31,7 @@ fn main() {
   port = settings.port("PORT") else 8080
 
   http_config = http.Config {
-    max_body: 65_536,
+    max_body: 262_144,      // enough to restow the most loads that fit, each across every hold
     logged_params: ["id"],  // The log shows each write's :id, so it mustn't be a secret.
   }
 
