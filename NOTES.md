@@ -16,3 +16,23 @@
 4. I'm paid the agreed freight exactly once for each load that reaches its port, and for no other.
 5. Nothing aboard changes at sea except the fuel, and she never arrives early.
 6. Nobody else can see or change my ship.
+
+## Other rules
+- A ship starts at Saltwick with 300 t of free fuel and no money. Money is in whole crowns.
+- Fuel is bought on account, so a balance can be negative and nobody is stranded. It can't be sold
+  or pumped out. She needs no reserve, and may arrive with none.
+- Each port has 15 new offers at midnight UTC. A load that's aboard has no deadline.
+- A load that's put ashore early costs nothing, but that player can't take it again.
+- A player's own work in port may leave her outside the limits. `findings` says so, and only
+  sailing is refused.
+- Work in port takes no time, and she starts her next leg the moment that she arrives. If the server
+  was down, she arrives as of when she was due.
+- A voyage can't be changed at sea, where she also gets no offers and no surveys.
+- Being held is a 200, and costs nothing. Its survey stays as it was written until the next order
+  to sail, which has to name the route again.
+- A survey's `reasons` give each broken limit once, at the first stage that breaks it.
+- Figures are rounded toward danger. A list of over 30°, or any with no positive GM, is shown as
+  null: she would roll over.
+- Cargo and ballast act at the middle of their space, however full it is. Fuel tanks always count
+  as slack.
+- Deleting an account deletes its ship and records, with any cargo that's aboard.
