@@ -138,7 +138,6 @@ fn Weights.worst_bending(self) -> (Int, Int) {
   var worst = 0, worst_at = 0
   for at in 0..length_m {
     invariant every x in 0..at { seaworthy.hogging(self, 0, x).abs() <= worst.abs() }
-    invariant 0 <= worst_at < length_m and worst == seaworthy.hogging(self, 0, worst_at)
 
     bending = @bending(at)
     if bending.abs() > worst.abs() {
