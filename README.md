@@ -17,7 +17,7 @@ This takes the day's smallest load, asks for a survey, and sails. It needs curl 
 
     url=127.0.0.1:8080
     token=$(curl -s $url/join --json '{"name": "ann", "password": "a long password"}' | jq -r .token)
-    api() { path=$1; shift; curl -s -H "Authorization: Bearer $token" "$url$path" "$@"; }
+    api() { route=$1; shift; curl -s -H "Authorization: Bearer $token" "$url$route" "$@"; }
 
     api /ship --json '{"name": "Plimsoll"}' | jq .figures
     load=$(api /offers | jq '.offers | min_by(.volume_m3)')
@@ -80,7 +80,7 @@ A refusal is `{"error": code, "message": text}`. Send an `idempotency-key` heade
   stages, by exact arithmetic. So rounding never decides it.
 - A ship that's cleared is within the load line, trim, stability, list and bending limits at every
   level of fuel on the way.
-- Ordered out of port on a proper route, she sails if the survey is clear, and is otherwise held
+- Ordered from one port to another, she sails if the survey is clear, and is otherwise held
   with that survey. The same goes for each later leg.
 - Her displacement counts every ton of cargo and ballast once.
 - The tons accepted equal the tons aboard plus the tons unloaded.
@@ -95,5 +95,5 @@ A refusal is `{"error": code, "message": text}`. Send an `idempotency-key` heade
 
 **Only tested:** that the formulas are those of a floating box, against a model that adds up thin
 slices; where each hold and tank puts its weight, and which tanks count as slack; that cargo fits its
-holds; offers, fuel bills and times of arrival; what the replies say; that nobody sees another's
+holds; offers, fuel bills and sailing times; what the replies say; that nobody sees another's
 ship; and that all of this survives races, crashes and a failing disk.
