@@ -3,6 +3,7 @@ import error
 import ./chart { Port }
 import ./hull { CubicMetres, Fuel, Hold, Tank, Tons }
 import ./market { Offer }
+import ./plans { held, water }
 import ./seaworthy
 import ./stability { Figures, Weights }
 
@@ -75,40 +76,73 @@ pub fn Lading.weights(self) -> Weights {
       + @cargo.sum(load => Int(load.offer.tons))
       + Tank.all.sum(tank => Int(@ballast.get(tank) else 0))
 
+  // Each ton acts where its hold or tank is: along her, across her and above her keel.
+  claim plans.is_spread_along(result, self)
+  claim result.heeling_moment_tm == 4 * plans.tons_to_starboard(self)
+  claim result.height_moment_tcm == plans.height_moment(self)
+  claim result.free_surface_tm == Tank.all.sum(tank => plans.slosh(self, tank))
+
   proof holds_add_up(@cargo)
   var weights = Weights.light_ship()
   for done, hold in Hold.all {
-    invariant seaworthy.displacement(weights, 0)
-      == 3600 + Hold.all[..done].sum(it => tons_held(@cargo, it))
+    invariant has_weighed(weights, self, Hold.all[..done], [])
 
     weights.add(hold.place(), @tons_in(hold))
   }
 
   for done, tank in Tank.all {
-    invariant seaworthy.displacement(weights, 0)
-      == 3600
-        + @cargo.sum(load => Int(load.offer.tons))
-        + Tank.all[..done].sum(it => Int(@ballast.get(it) else 0))
+    invariant has_weighed(weights, self, Hold.all, Tank.all[..done])
 
     tons = @ballast.get(tank) else 0
     weights.add(tank.place(), tons)
     if 0 < tons < tank.capacity { weights.free_surface_tm += tank.free_surface_tm }
   }
 
+  prove seaworthy.displacement(weights, 0)
+    == 3600 + Hold.all.sum(it => held(@cargo, it)) + Tank.all.sum(it => water(self, it))
   weights
 }
 
-spec fn tons_held(cargo: [Load], hold: Hold) -> Int { cargo.sum(load => load.tons_in(hold)) }
+// These weights are the empty ship's, with what's in these holds and tanks.
+spec fn has_weighed(weights: Weights, aboard: Lading, holds: [Hold], tanks: [Tank]) -> Bool {
+  has_weighed_section(weights, aboard, holds, tanks, 0)
+    and has_weighed_section(weights, aboard, holds, tanks, 1)
+    and has_weighed_section(weights, aboard, holds, tanks, 2)
+    and has_weighed_section(weights, aboard, holds, tanks, 3)
+    and has_weighed_section(weights, aboard, holds, tanks, 4)
+    and has_weighed_section(weights, aboard, holds, tanks, 5)
+    and weights.heeling_moment_tm
+      == holds.sum(it => held(aboard.cargo, it) * it.across_m)
+        + tanks.sum(it => water(aboard, it) * it.across_m)
+    and weights.height_moment_tcm
+      == 3600 * 700
+        + holds.sum(it => held(aboard.cargo, it) * it.height_cm)
+        + tanks.sum(it => water(aboard, it) * it.height_cm)
+    and weights.free_surface_tm == tanks.sum(it => plans.slosh(aboard, it))
+}
+
+spec fn has_weighed_section(
+  weights: Weights,
+  aboard: Lading,
+  holds: [Hold],
+  tanks: [Tank],
+  section: hull.Section,
+) -> Bool {
+  weights.section_tons[section]
+    == hull.light_tons[section]
+      + holds.sum(it => if it.section == section { held(aboard.cargo, it) } else { 0 })
+      + tanks.sum(it => if it.section == section { water(aboard, it) } else { 0 })
+}
 
 // Adding up the cargo hold by hold gives the same as adding it up load by load.
 proof fn holds_add_up(cargo: [Load]) {
-  claim Hold.all.sum(hold => tons_held(cargo, hold)) == cargo.sum(load => Int(load.offer.tons))
+  claim Hold.all.sum(hold => held(cargo, hold)) == cargo.sum(load => Int(load.offer.tons))
 
   if cargo.last() is some(last) {
     earlier = cargo[..cargo.size - 1]
     holds_add_up(earlier)
     prove every hold in Hold.all {
-      tons_held(cargo, hold) == tons_held(earlier, hold) + last.tons_in(hold)
+      held(cargo, hold) == held(earlier, hold) + last.tons_in(hold)
     }
   }
 }

@@ -5,6 +5,7 @@ import ./chart { Port }
 import ./hull { Fuel }
 import ./lading { Lading }
 import ./limits { Limit }
+import ./plans
 import ./seaworthy { is_safe_at, is_seaworthy }
 import ./stability { Figures }
 
@@ -58,6 +59,28 @@ pub proof fn clear_all_the_way(aboard: Lading, from: Port, to: Port, burned: Int
     aboard.fuel - burned,
     aboard.fuel - fuel_needed(from, to),
   )
+}
+
+// However she's stowed, she's never cleared with more than she can carry, or with much more on one
+// side than on the other. This is stated in tons aboard, and not in the survey's own figures.
+pub proof fn never_overladen_or_lopsided(aboard: Lading, from: Port, to: Port) {
+  require of_leg(aboard, from, to).is_clear()
+  require every tank: hull.Tank { plans.water(aboard, tank) <= tank.capacity }
+  claim aboard.fuel
+      + aboard.cargo.sum(load => Int(load.offer.tons))
+      + hull.Tank.all.sum(tank => plans.water(aboard, tank))
+    <= 10_176
+  claim plans.tons_to_starboard(aboard).abs() <= 400
+
+  // She's stiffest at her load line, with her fuel and bottom tanks full and the rest stowed low.
+  spec weights = aboard.weights()
+  spec tons = seaworthy.displacement(weights, aboard.fuel)
+  prove is_seaworthy(weights, aboard.fuel)
+  prove weights.free_surface_tm >= 0
+  prove weights.height_moment_tcm + 75 * aboard.fuel
+    >= 700 * 3600 + 400 * (tons - 3600) - 325 * (450 + 8 * 246)
+  prove (tons - 3600) * (13_776 - tons) >= 0
+  prove seaworthy.righting(weights, aboard.fuel) <= 393_600 * 30_535
 }
 
 fn inspect(stage: Stage, aboard: Lading, port: Port) -> Condition {

@@ -50,6 +50,19 @@ test "she's held if she would list once the next port's cargo is off" {
   expect not leg.is_clear() and faults(leg) == [[], [], [:list]]
 }
 
+test "she's held if ballast on one side heels her past the limit" {
+  (forward, aft, side) = each(
+    (hull.Tank.bottom_1_port, hull.Tank.bottom_4_port, -1),
+    (hull.Tank.bottom_1_starboard, hull.Tank.bottom_4_starboard, 1),
+  )
+
+  // 492 tons, 4 m off the centreline, against 19,471 t·m of displacement × GM.
+  heeled = Lading { fuel: 300, ballast: Map.of_pairs([(forward, 246), (aft, 246)]) }
+  leg = of_leg(heeled, :saltwick, :cinder_quay)
+  expect faults(leg) == [[:list], [:list], [:list]]
+  expect leg.conditions[0].figures.list_degrees?.units == side * 58
+}
+
 test "she's held if she's too deep for the port at either end of the leg" {
   lower_holds = Hold.all.filter(hold => hold.across_m != 0)
   aboard = laden(300, lower_holds.map(hold => (hold, 700, Port.larkmouth)))
