@@ -36,6 +36,20 @@ pub fn of_leg(aboard: Lading, from: Port, to: Port) -> Survey {
       and is_safe_at(aboard.weights(), left, to)
       and is_safe_at(Lading { ..aboard, cargo: onward_cargo }.weights(), left, to))
 
+  // It's a true account of this leg: what fuel she lacks, and what she breaks at each stage.
+  claim result.from == from and result.to == to and result.fuel_short == max(-left, 0)
+  claim result.conditions.size == if left >= 0 { 3 } else { 1 }
+  claim reports(result.conditions[0], :departure, aboard, from)
+  claim if left >= 0 {
+    reports(result.conditions[1], :arrival, Lading { ..aboard, fuel: left }, to)
+      and reports(
+        result.conditions[2],
+        :discharged,
+        Lading { ..aboard, fuel: left, cargo: onward_cargo },
+        to,
+      )
+  }
+
   departure = inspect(:departure, aboard, from)
   needed = fuel_needed(from, to)
   if aboard.fuel < needed {
@@ -85,9 +99,26 @@ pub proof fn never_overladen_or_lopsided(aboard: Lading, from: Port, to: Port) {
 
 fn inspect(stage: Stage, aboard: Lading, port: Port) -> Condition {
   claim result.broken.is_empty() == is_safe_at(aboard.weights(), aboard.fuel, port)
+  claim reports(result, stage, aboard, port)
 
   figures = aboard.figures()
   Condition { stage, port, fuel: aboard.fuel, figures, broken: limits.broken(figures, port) }
+}
+
+// The condition has the figures of a ship that's laden like this, and names just the limits that
+// she breaks.
+spec fn reports(condition: Condition, stage: Stage, aboard: Lading, port: Port) -> Bool {
+  (weights, fuel, broken) = (aboard.weights(), aboard.fuel, condition.broken)
+  condition.stage == stage
+    and condition.port == port
+    and condition.fuel == fuel
+    and condition.figures == aboard.figures()
+    and broken.has(:load_line) != seaworthy.is_above_load_line(weights, fuel)
+    and broken.has(:port_depth) != seaworthy.fits(weights, fuel, port)
+    and broken.has(:trim) != seaworthy.is_trimmed(weights, fuel)
+    and broken.has(:stability) != seaworthy.is_stable(weights, fuel)
+    and broken.has(:list) != seaworthy.is_upright(weights, fuel)
+    and broken.has(:bending) != seaworthy.is_unstrained(weights, fuel)
 }
 
 // The ports to call at, in order.

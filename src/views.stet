@@ -163,10 +163,23 @@ pub data SurveyView is Json {
 }
 
 fn of_survey(leg: Survey) -> SurveyView {
+  // A player is given a reason exactly when she's refused.
+  claim result.cleared == leg.is_clear()
+  claim if leg.fuel_short >= 0 { result.reasons.is_empty() == leg.is_clear() }
+
   conditions = leg.conditions.map(of_condition)
   var reasons = List<Text>(), reported = List<Limit>()
-  for condition in conditions {
-    for finding in condition.findings {
+  prove conditions.all(it => it.findings.is_empty())
+    == leg.conditions.all(it => it.broken.is_empty())
+  for done, condition in conditions {
+    invariant reasons.size == reported.size
+    invariant reasons.is_empty() == conditions[..done].all(it => it.findings.is_empty())
+
+    for at, finding in condition.findings {
+      invariant reasons.size == reported.size
+      invariant reasons.is_empty()
+        == (at == 0 and conditions[..done].all(it => it.findings.is_empty()))
+
       if reported.has(finding.limit) { continue }
       reported.push(finding.limit)
       reasons.push("{occasion(condition)}: {finding.explanation}")

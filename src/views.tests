@@ -1,0 +1,36 @@
+import ./fixtures { load_for, stow }
+import ./hull { Tons }
+
+// The reasons against a leg from Saltwick to Cinder Quay. Each part is a load in one hold.
+fn reasons_against(fuel: hull.Fuel, parts: [(Hold, Tons, Port)]) -> List<Text> {
+  cargo = parts.map(((hold, tons, port)) => Load.stowed(load_for(port, tons), stow([(hold, tons)])))
+  of_survey(survey.of_leg(Lading { fuel, cargo }, :saltwick, :cinder_quay)).reasons
+}
+
+test "a reason names the stage and the port where its fault would first arise" {
+  // 41,900 t·m forward on arrival, at 19,680 t·m to a metre of trim.
+  expect reasons_against(300, [
+    (:lower_1_port, 1200, :larkmouth),
+    (:lower_1_starboard, 1200, :larkmouth),
+  ])
+    == [
+      "On reaching Cinder Quay: She's down 2.13 m by the head, and the limit is 2.00 m. Move weight aft.",
+    ]
+
+  // 3,600 t·m to starboard, against 17,030 t·m of displacement × GM.
+  expect reasons_against(300, [
+    (:lower_2_port, 900, :cinder_quay),
+    (:lower_2_starboard, 900, :larkmouth),
+  ])
+    == [
+      "After unloading at Cinder Quay: She lists 12.2° to starboard, and the limit is 3.0°. Move weight to port.",
+    ]
+}
+
+test "every fault has its reason, and so has a shortage of fuel" {
+  reasons = reasons_against(97, [(:lower_4_port, 900, :larkmouth)])
+  expect reasons.size == 3
+  expect reasons[0].starts_with("On leaving Saltwick: She's down 2.64 m by the stern")
+  expect reasons[1].starts_with("On leaving Saltwick: She lists 12.3° to port")
+  expect reasons[2] == "She needs 1 t more fuel to reach Cinder Quay."
+}
