@@ -213,6 +213,31 @@ test "a player comes back to a survey, though the server was down all the while"
   })
 }
 
+test "a voyage goes leg by leg as its preview said" with scenarios {
+  with_server(() => {
+    ann = captain("ann")
+    _ = load_for_cinder_quay(ann)
+    expect ann.put("/ship/ballast", `{"tanks":{"fore_peak":100}}`).status() == 200
+    preview =
+      ann.get("/ship/survey?call=cinder_quay&call=old_meridian&call=port_amber&call=saltwick")
+    expect preview.int_at("legs.size") == 3
+
+    sailed =
+      ann.post("/ship/sail", `{"calls":["cinder_quay","old_meridian","port_amber","saltwick"]}`)
+    expect sailed.json_at("figures") == preview.json_at("legs.0.conditions.0.figures")
+    expect ann.get("/ship/survey?call=larkmouth").text_at("error") == "at_sea"
+
+    wait(49h + 1m)
+    expect ann.get("/ship").json_at("figures") == preview.json_at("legs.0.conditions.2.figures")
+
+    wait(58h)
+    held = ann.get("/ship")
+    expect held.json_at("figures") == preview.json_at("legs.1.conditions.2.figures")
+    expect held.json_at("held.survey") == preview.json_at("legs.2")
+    expect held.json_at("held.onward") == `["saltwick"]`
+  })
+}
+
 test "a ship that's outside the limits is held where she lies" with scenarios {
   with_server(() => {
     ann = captain("ann")

@@ -98,11 +98,7 @@ fn list_unloadings(
 data WantedRoute is http.Query { call: Route }
 
 fn forecast(caller: SignedIn<Text>, request: Request, wanted: WantedRoute) -> views.ForecastView {
-  database.read(request, state => {
-    ship = state.ship_of(caller)
-    ship.check_in_port()
-    views.of_forecast(survey.forecast(ship.lading, ship.port, wanted.call))
-  })
+  database.read(request, state => views.of_forecast(state.ship_of(caller).preview(wanted.call)))
 }
 
 data SailingOrder is Json { calls: Route }

@@ -131,6 +131,12 @@ fn not_aboard() -> error.Error {
 
 // ## Voyages
 
+// The surveys that she'd get if she were ordered to sail this route now.
+pub fn Ship.preview(self, route: Route) -> List<Survey> {
+  @check_in_port()
+  survey.forecast(@lading, @port, route)
+}
+
 // She puts to sea if the survey of the first leg is clear, and is otherwise held.
 pub fn Ship.sail(edit self, route: Route, now: Moment) {
   claim succeeds
@@ -140,6 +146,8 @@ pub fn Ship.sail(edit self, route: Route, now: Moment) {
   claim if succeeds {
     follows_survey(@status, survey.of_leg(@lading, @port, route[0]))
   }
+
+  claim if succeeds { follows_route(@status, @port, route, now) }
 
   claim identical(self, Ship { ..old self, status: @status })
 
@@ -153,6 +161,20 @@ spec fn follows_survey(status: Status, leg: Survey) -> Bool {
   match status {
     :at_sea(passage) => leg.is_clear() and passage.to == leg.to
     :held(detention) => not leg.is_clear() and detention.survey == leg
+    :in_port => false
+  }
+}
+
+// As of `now`, she has either left for the first of these calls, to take the chart's hours over it,
+// or been held. She keeps the calls that come after it.
+spec fn follows_route(status: Status, from: Port, calls: [Port], now: Moment) -> Bool {
+  next = calls.first() else return status is :in_port
+  match status {
+    :at_sea(passage) => passage.to == next
+      and passage.onward == calls[1..]
+      and passage.departed_at == now
+      and passage.arrives_at == now + 1h * chart.hours_between(from, next)
+    :held(detention) => detention.onward == calls[1..] and detention.since == now
     :in_port => false
   }
 }
@@ -172,7 +194,10 @@ fn clearance(aboard: Lading, from: Port, to: Port, onward: [Port], now: Moment) 
 // happens as of when she was due, so a server that was down doesn't delay her.
 pub fn Ship.arrive(edit self) -> List<Unloading> {
   // She ends up just as the survey of this leg foresaw, and is paid for what came off.
-  claim @lading.cargo == (old @lading.cargo).filter(load => load.offer.destination != @port)
+  claim identical(
+    @lading.cargo,
+    (old @lading.cargo).filter(load => load.offer.destination != @port),
+  )
   claim @freight_earned
     == old @freight_earned + (old @lading.cargo).sum(load => if load.offer.destination == @port {
       load.offer.freight
@@ -185,6 +210,10 @@ pub fn Ship.arrive(edit self) -> List<Unloading> {
   claim identical(@lading.ballast, old @lading.ballast)
   claim if old @status is :at_sea(passage) and passage.onward.first() is some(next) {
     follows_survey(@status, survey.of_leg(@lading, @port, next))
+  }
+
+  claim if old @status is :at_sea(passage) {
+    follows_route(@status, @port, passage.onward, passage.arrives_at)
   }
 
   :at_sea(passage) = @status else panic("only a ship at sea can arrive")

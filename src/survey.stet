@@ -134,9 +134,32 @@ pub fn check_route(from: Port, route: Route) {
 
 // Surveys each leg as it will be when she gets there, up to the first one that she'd be held for.
 pub fn forecast(aboard: Lading, from: Port, route: Route) -> List<Survey> {
+  claim succeeds == is_route_from(from, route)
+  claim if succeeds { 1 <= result.size <= route.size }
+  claim if succeeds {
+    every at in 0..result.size {
+      result[at]
+        == of_leg(aboard_after(aboard, from, route, at), port_after(from, route, at), route[at])
+    }
+  }
+
+  claim if succeeds {
+    every at in 0..result.size {
+      if at + 1 < route.size { result[at].is_clear() == (at + 1 < result.size) }
+    }
+  }
+
   check_route(from, route)
   var surveys = List<Survey>(), left_aboard = aboard, port = from
-  for next in route {
+  for done, next in route {
+    invariant surveys.size == done and port == port_after(from, route, done)
+    invariant identical(left_aboard, aboard_after(aboard, from, route, done))
+    invariant every at in 0..done {
+      surveys[at].is_clear()
+        and surveys[at]
+          == of_leg(aboard_after(aboard, from, route, at), port_after(from, route, at), route[at])
+    }
+
     leg = of_leg(left_aboard, port, next)
     surveys.push(leg)
     if not leg.is_clear() { break }
@@ -145,4 +168,26 @@ pub fn forecast(aboard: Lading, from: Port, route: Route) -> List<Survey> {
   }
 
   surveys
+}
+
+// Every leg goes to another port.
+pub spec fn is_route_from(from: Port, route: [Port]) -> Bool {
+  every at in 0..route.size { route[at] != port_after(from, route, at) }
+}
+
+// Where she is once she has sailed this many legs.
+pub spec fn port_after(from: Port, route: [Port], legs: Int) -> Port {
+  route.get(legs - 1) else from
+}
+
+// What she then has aboard.
+pub spec fn aboard_after(aboard: Lading, from: Port, route: [Port], legs: Int) -> Lading {
+  if legs <= 0 { return aboard }
+  earlier = aboard_after(aboard, from, route, legs - 1)
+  (left, reached) = (port_after(from, route, legs - 1), port_after(from, route, legs))
+  Lading {
+    ..earlier,
+    fuel: max(earlier.fuel - 2 * chart.hours_between(left, reached), 0),
+    cargo: earlier.cargo.filter(load => load.offer.destination != reached),
+  }
 }
