@@ -49,11 +49,24 @@ pub fn Lading.without_cargo_for(take self, port: Port) -> Lading {
 }
 
 pub fn volume_in(cargo: [Load], hold: Hold) -> CubicMetres {
+  claim result.units == space_used(cargo, hold)
+
   cargo.sum(load => load.offer.commodity.space * load.tons_in(hold))
+}
+
+// In tenths of a cubic metre.
+pub spec fn space_used(cargo: [Load], hold: Hold) -> Int {
+  cargo.sum(load => load.offer.commodity.space.units * (load.stowage.get(hold) else 0))
+}
+
+pub spec fn has_room(cargo: [Load]) -> Bool {
+  every hold in Hold.all { space_used(cargo, hold) <= hold.capacity.units }
 }
 
 // Fails unless every hold has room for its share of this cargo.
 pub fn check_room(cargo: [Load]) {
+  claim succeeds == has_room(cargo)
+
   for hold in Hold.all {
     volume = volume_in(cargo, hold)
     if volume > hold.capacity {

@@ -2,7 +2,7 @@
 import error
 import server/store
 import ./chart { Port }
-import ./hull { Fuel }
+import ./hull { Fuel, Hold }
 import ./lading { Ballast, Lading, Load, Stowage, check_room }
 import ./market { Offer }
 import ./survey { Route, Survey }
@@ -55,6 +55,9 @@ pub type Ship {
   }
 
   claim every method except [arrive] { @freight_earned == old @freight_earned }
+  claim every method except [accept] { @tons_accepted == old @tons_accepted }
+  claim every method except [arrive] { @port == old @port }
+  claim every method except [set_ballast] { identical(@lading.ballast, old @lading.ballast) }
 
 pub Ship is store.Row
 pub Ship is Equal
@@ -72,6 +75,16 @@ pub fn Ship.check_in_port(self) {
 }
 
 pub fn Ship.set_ballast(edit self, take ballast: Ballast) {
+  claim succeeds
+    == (old @status is not :at_sea(_) and every tank, tons in old ballast { tons <= tank.capacity })
+  claim identical(self, Ship {
+    ..old self,
+    lading: Lading {
+      ..old @lading,
+      ballast: if succeeds { old ballast } else { old @lading.ballast },
+    },
+  })
+
   @check_in_port()
   for tank, tons in ballast {
     if tons > tank.capacity {
@@ -84,6 +97,11 @@ pub fn Ship.set_ballast(edit self, take ballast: Ballast) {
 
 // Fuel is bought on account, so that a player with no earnings is never stranded.
 pub fn Ship.fill_fuel_to(edit self, level: Fuel) {
+  claim succeeds == (old @status is not :at_sea(_) and level >= old @lading.fuel)
+  claim if succeeds { identical(@lading, Lading { ..old @lading, fuel: level }) }
+  claim @fuel_bills == old @fuel_bills + (@lading.fuel - old @lading.fuel) * @port.fuel_price
+  claim if fails { identical(self, old self) }
+
   @check_in_port()
   if level < @lading.fuel {
     fail error.conflict("She has {@lading.fuel} t, and fuel can't be sold.", code: "fuel_not_sold")
@@ -96,6 +114,23 @@ pub fn Ship.fill_fuel_to(edit self, level: Fuel) {
 // A load goes aboard as it's accepted. In port it only has to fit, so that a player can work toward
 // a plan that's within the limits a step at a time.
 pub fn Ship.accept(edit self, offer: Offer, take stowage: Stowage) {
+  // In port, a load is taken exactly when the plan places every ton and each hold has the room.
+  claim succeeds
+    == (old @status is not :at_sea(_)
+      and Hold.all.sum(hold => Int((old stowage).get(hold) else 0)) == offer.tons
+      and every hold in Hold.all {
+        lading.space_used(old @lading.cargo, hold)
+            + offer.commodity.space.units * ((old stowage).get(hold) else 0)
+          <= hold.capacity.units
+      })
+
+  claim if succeeds {
+    identical(@lading.cargo, old @lading.cargo + [Load { offer, stowage: old stowage }])
+      and @tons_accepted == old @tons_accepted + offer.tons
+  } else {
+    identical(self, old self)
+  }
+
   @check_in_port()
   cargo = @lading.cargo + [Load.stowed(offer, stowage)]
   check_room(cargo)
@@ -105,6 +140,14 @@ pub fn Ship.accept(edit self, offer: Offer, take stowage: Stowage) {
 
 // Moves the loads that the plan names, all at once, so that two can swap full holds.
 pub fn Ship.restow(edit self, plan: Map<Text, Stowage>) {
+  // The same loads stay aboard, on the same terms.
+  claim @lading.cargo.size == old @lading.cargo.size
+  claim every at in 0..@lading.cargo.size {
+    @lading.cargo[at].offer == (old @lading.cargo)[at].offer
+  }
+
+  claim if succeeds { lading.has_room(@lading.cargo) } else { identical(self, old self) }
+
   @check_in_port()
   var cargo = @lading.cargo
   for id, stowage in plan {
@@ -118,6 +161,18 @@ pub fn Ship.restow(edit self, plan: Map<Text, Stowage>) {
 
 // Leaves a load on the quay, short of its destination. It earns nothing.
 pub fn Ship.put_ashore(edit self, id: Str, now: Moment) -> Unloading {
+  claim succeeds
+    == (old @status is not :at_sea(_) and any load in old @lading.cargo { load.offer.id == id })
+  claim if succeeds {
+    result.offer.id == id
+      and result.port == @port
+      and result.at == now
+      and (any load in old @lading.cargo { load.offer == result.offer })
+      and @tons_unloaded == old @tons_unloaded + result.offer.tons
+  } else {
+    identical(self, old self)
+  }
+
   @check_in_port()
   at = @lading.cargo.find_where(load => load.offer.id == id) else fail not_aboard()
   load = @lading.cargo.remove(at)
@@ -205,6 +260,13 @@ pub fn Ship.arrive(edit self) -> List<Unloading> {
       0
     })
 
+  // Each load that came off has its record.
+  claim result.map(record => record.offer)
+    == (old @lading.cargo).filter(load => load.offer.destination == @port).map(load => load.offer)
+  claim if old @status is :at_sea(passage) {
+    every record in result { record.port == @port and record.at == passage.arrives_at }
+  }
+
   claim if old @status is :at_sea(passage) { @port == passage.to }
   claim @lading.fuel == old @lading.fuel - 2 * chart.hours_between(old @port, @port)
   claim identical(@lading.ballast, old @lading.ballast)
@@ -236,6 +298,9 @@ pub fn Ship.arrive(edit self) -> List<Unloading> {
 
 // What's aboard at this moment. Fuel is burned at the end of each hour.
 pub fn Ship.lading_at(self, now: Moment) -> Lading {
+  // Only the fuel changes at sea.
+  claim identical(result, Lading { ..@lading, fuel: result.fuel }) and result.fuel <= @lading.fuel
+
   :at_sea(passage) = @status else return @lading
 
   // The clock may have been set back, and an arrival may be saved late.
