@@ -46,6 +46,9 @@ pub State is saved_state.Stored {
       and unloadings.all_changes(before.unloadings, ((player, _), _, _) => player == tx.user_id)
     tx.guard_rule("a player can change only their own ship", only_own_rows)
 
+    has_ship_or_nothing = ships.has(tx.user_id) or unloadings.count_under(tx.user_id) == 0
+    tx.guard_rule("a player with no ship has no records", has_ship_or_nothing)
+
     guard_cargo(before, after, edit tx)
     guard_voyage(before, after, edit tx)
   }
@@ -74,6 +77,14 @@ fn guard_cargo(before: State, after: State, edit tx: Tx) {
   })
 
   tx.guard_rule("a record is of a load that was aboard, and is final", records_are_true)
+
+  // A record's port decides whether its freight is paid.
+  recorded_here = after.unloadings.all_new_values(
+    before.unloadings,
+    record => record.port,
+    port => port == ship.port,
+  )
+  tx.guard_rule("a load is unloaded where the ship is", recorded_here)
 
   newly_recorded = after.unloadings.total_change(before.unloadings, record => record.offer.tons)
   newly_unloaded = ship.tons_unloaded - (before.ships.get(tx.user_id)?.tons_unloaded else 0)

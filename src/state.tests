@@ -81,6 +81,29 @@ test "a record is of a load that was aboard, and is final" {
     == "a player can change only their own ship"
 }
 
+test "a load is unloaded where the ship is" {
+  // The books balance, but she's paid for a delivery to Cinder Quay while she lies at Saltwick.
+  undelivered = broken_rule(with_anns(laden()), "ann", state => {
+    var paid = laden()
+    record = paid.put_ashore(ore().id, Moment.epoch())
+    state.ships.put("ann", ship.with_earnings(paid, ore().freight))
+    state.unloadings.put(("ann", ore().id), Unloading { ..record, port: :cinder_quay })
+  })
+
+  expect undelivered == "a load is unloaded where the ship is"
+}
+
+test "a player with no ship has no records" {
+  rule = "a player with no ship has no records"
+  forged =
+    broken_rule(State {}, "ann", state => state.unloadings.put(("ann", ore().id), record_of(ore())))
+  expect forged == rule
+
+  var before = with_anns(laden())
+  _ = before.put_ashore(anns_tx(), ore().id)
+  expect broken_rule(before, "ann", state => state.ships.remove("ann")) == rule
+}
+
 test "the tons unloaded match the records" {
   uncounted = broken_rule(with_anns(laden()), "ann", state => {
     state.ships.put("ann", Ship("Plimsoll"))
