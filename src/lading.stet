@@ -48,6 +48,12 @@ pub fn Lading.without_cargo_for(take self, port: Port) -> Lading {
   Lading { ..self, cargo: @cargo.filter(load => load.offer.destination != port) }
 }
 
+pub fn has_each_once(cargo: [Load]) -> Bool {
+  every i in 0..cargo.size {
+    every j in 0..i { cargo[i].offer.id != cargo[j].offer.id }
+  }
+}
+
 pub fn volume_in(cargo: [Load], hold: Hold) -> CubicMetres {
   claim result.units == space_used(cargo, hold)
 

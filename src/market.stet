@@ -43,6 +43,8 @@ const offers_per_destination = 3
 const smallest_load = 200
 
 pub fn offers(port: Port, now: Moment) -> List<Offer> {
+  claim every offer in result { offer.origin == port and offer.destination != port }
+
   var rng = random.new(u64.wrap(day_number(now) * 1000 + Int(port))), found = List<Offer>()
   for destination in Port.all {
     if destination == port { continue }

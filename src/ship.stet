@@ -3,7 +3,7 @@ import error
 import server/store
 import ./chart { Port }
 import ./hull { Fuel, Hold }
-import ./lading { Ballast, Lading, Load, Stowage, check_room }
+import ./lading { Ballast, Lading, Load, Stowage, check_room, has_each_once }
 import ./market { Offer }
 import ./survey { Route, Survey }
 
@@ -14,6 +14,8 @@ const starting_fuel = 300
 
 // The record of a load that has come off the ship.
 pub data Unloading { offer: Offer, port: Port, at: Moment }
+
+pub fn Unloading.tons(self) -> Int { @offer.tons }
 
 // A load earns its freight only if it came off at its destination.
 pub fn Unloading.freight_paid(self) -> Int {
@@ -173,6 +175,20 @@ pub fn Ship.put_ashore(edit self, id: Str, now: Moment) -> Unloading {
     identical(self, old self)
   }
 
+  // That load is gone, and nothing takes its place.
+  claim if has_each_once(old @lading.cargo) and succeeds {
+    has_each_once(@lading.cargo) and every load in @lading.cargo { load.offer.id != id }
+  }
+
+  claim every load in @lading.cargo {
+    any earlier in old @lading.cargo { earlier.offer == load.offer }
+  }
+
+  // Every other load stays aboard.
+  claim every load in old @lading.cargo {
+    load.offer.id == id or any kept in @lading.cargo { kept.offer == load.offer }
+  }
+
   @check_in_port()
   at = @lading.cargo.find_where(load => load.offer.id == id) else fail not_aboard()
   load = @lading.cargo.remove(at)
@@ -267,6 +283,26 @@ pub fn Ship.arrive(edit self) -> List<Unloading> {
     every record in result { record.port == @port and record.at == passage.arrives_at }
   }
 
+  // The store's rules rest on these: the records match her totals, and account for every load.
+  claim @tons_unloaded == old @tons_unloaded + result.sum(it => it.tons())
+  claim @freight_earned == old @freight_earned + result.sum(it => it.freight_paid())
+  claim every load in old @lading.cargo {
+    (any kept in @lading.cargo { kept.offer == load.offer })
+      or any record in result { record.offer == load.offer }
+  }
+
+  claim every record in result {
+    record.offer.destination == @port
+      and any load in old @lading.cargo { load.offer == record.offer }
+  }
+
+  claim if has_each_once(old @lading.cargo) {
+    has_each_once(@lading.cargo) and every record in result {
+      every load in @lading.cargo { load.offer.id != record.offer.id }
+    }
+  }
+
+  // She has burned the leg's fuel, and goes on with her route.
   claim if old @status is :at_sea(passage) { @port == passage.to }
   claim @lading.fuel == old @lading.fuel - 2 * chart.hours_between(old @port, @port)
   claim identical(@lading.ballast, old @lading.ballast)
@@ -281,6 +317,7 @@ pub fn Ship.arrive(edit self) -> List<Unloading> {
   :at_sea(passage) = @status else panic("only a ship at sea can arrive")
   Passage { to, arrives_at, onward, .. } = passage
 
+  proof cargo_splits(@lading.cargo, to)
   delivered = @lading.cargo
     .filter(load => load.offer.destination == to)
     .map(load => Unloading { offer: load.offer, port: to, at: arrives_at })
@@ -306,4 +343,15 @@ pub fn Ship.lading_at(self, now: Moment) -> Lading {
   // The clock may have been set back, and an arrival may be saved late.
   at_sea_for = min(max(now, passage.departed_at), passage.arrives_at) - passage.departed_at
   @lading.after_burning(hull.fuel_per_hour * (at_sea_for.ms() / 1h.ms()))
+}
+
+// A port's cargo and the rest add up to the whole, and the rest has no load twice if that had none.
+proof fn cargo_splits(cargo: [Load], port: Port) {
+  spec rest = cargo.filter(load => load.offer.destination != port)
+  claim cargo.sum(load => Int(load.offer.tons))
+    == rest.sum(load => Int(load.offer.tons))
+      + cargo.filter(load => load.offer.destination == port).sum(load => Int(load.offer.tons))
+  claim if has_each_once(cargo) { has_each_once(rest) }
+
+  if cargo.size > 0 { cargo_splits(cargo[..cargo.size - 1], port) }
 }

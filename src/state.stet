@@ -5,7 +5,7 @@ import server/http { SignedIn }
 import server/jobs
 import server/saved_state { Tx }
 import server/store
-import ./lading { Stowage }
+import ./lading { Stowage, has_each_once }
 import ./market { Offer }
 import ./ship { Ship, ShipName, Unloading }
 import ./survey
@@ -44,10 +44,13 @@ pub State is saved_state.Stored {
 
     only_own_rows = ships.all_changes(before.ships, (player, _, _) => player == tx.user_id)
       and unloadings.all_changes(before.unloadings, ((player, _), _, _) => player == tx.user_id)
-    tx.guard_rule("a player can change only their own ship", only_own_rows)
+    kept_only_own_rows = tx.keeps_rule("a player can change only their own ship", only_own_rows)
+    proved require kept_only_own_rows
 
     has_ship_or_nothing = ships.has(tx.user_id) or unloadings.count_under(tx.user_id) == 0
-    tx.guard_rule("a player with no ship has no records", has_ship_or_nothing)
+    kept_has_ship_or_nothing =
+      tx.keeps_rule("a player with no ship has no records", has_ship_or_nothing)
+    proved require kept_has_ship_or_nothing
 
     guard_cargo(before, after, edit tx)
     guard_voyage(before, after, edit tx)
@@ -61,22 +64,27 @@ fn guard_cargo(before: State, after: State, edit tx: Tx) {
   was_aboard = before.ships.get(tx.user_id)?.lading.cargo.map(load => copy load.offer) else []
   is_aboard = ship.lading.cargo.map(load => copy load.offer)
 
+  // Only the tests that break a rule on purpose skip its proof.
+  spec starts_valid = not tx.skips_proof and before.is_valid_for(tx.user_id)
+
   none_lost =
     was_aboard.all(offer => is_aboard.has(offer) or after.unloadings.has((tx.user_id, offer.id)))
-  tx.guard_rule("a load stays aboard until it's recorded as unloaded", none_lost)
+  kept_none_lost = tx.keeps_rule("a load stays aboard until it's recorded as unloaded", none_lost)
+  proved require kept_none_lost
 
-  none_doubled = is_aboard.all(offer => {
-    is_aboard.count(other => other.id == offer.id) == 1
-      and not after.unloadings.has((tx.user_id, offer.id))
-  })
+  none_doubled = has_each_once(ship.lading.cargo)
+    and is_aboard.all(offer => not after.unloadings.has((tx.user_id, offer.id)))
 
   tx.guard_rule("a load is accepted only once", none_doubled)
+  proved require if starts_valid { none_doubled }
 
   records_are_true = after.unloadings.all_changes(before.unloadings, ((_, id), earlier, record) => {
     earlier is none and record is some(new) and new.offer.id == id and was_aboard.has(new.offer)
   })
 
-  tx.guard_rule("a record is of a load that was aboard, and is final", records_are_true)
+  kept_records_are_true =
+    tx.keeps_rule("a record is of a load that was aboard, and is final", records_are_true)
+  proved require kept_records_are_true
 
   // A record's port decides whether its freight is paid.
   recorded_here = after.unloadings.all_new_values(
@@ -84,16 +92,32 @@ fn guard_cargo(before: State, after: State, edit tx: Tx) {
     record => record.port,
     port => port == ship.port,
   )
-  tx.guard_rule("a load is unloaded where the ship is", recorded_here)
+  kept_recorded_here = tx.keeps_rule("a load is unloaded where the ship is", recorded_here)
+  proved require kept_recorded_here
 
-  newly_recorded = after.unloadings.total_change(before.unloadings, record => record.offer.tons)
+  newly_recorded = after.unloadings.total_change(before.unloadings, record => record.tons())
   newly_unloaded = ship.tons_unloaded - (before.ships.get(tx.user_id)?.tons_unloaded else 0)
-  tx.guard_rule("the tons unloaded match the records", newly_recorded == newly_unloaded)
+  kept_tons = tx.keeps_rule("the tons unloaded match the records", newly_recorded == newly_unloaded)
+  proved require kept_tons
 
   newly_owed = after.unloadings.total_change(before.unloadings, record => record.freight_paid())
   newly_earned = ship.freight_earned - (before.ships.get(tx.user_id)?.freight_earned else 0)
   tx.guard_rule("the freight earned matches the records", newly_owed == newly_earned)
+  proved require if starts_valid { newly_owed == newly_earned }
+
+  proved require if starts_valid { after.is_valid_for(tx.user_id) }
 }
+
+// No load is aboard twice, or has a record while it's aboard, or is for the port that she's at or
+// last left. Two of the rules are proved from this, which every change is proved to keep.
+spec fn State.is_valid_for(self, player: Text) -> Bool {
+  ship = @ships.row(player) else return true
+  has_each_once(ship.lading.cargo) and every load in ship.lading.cargo {
+    @unloadings.row((player, load.offer.id)) is none and load.offer.destination != ship.port
+  }
+}
+
+pub proof fn new_state_is_valid(player: Text) { claim State {}.is_valid_for(player) }
 
 fn guard_voyage(before: State, after: State, edit tx: Tx) {
   ship = after.ships.get(tx.user_id) else return
@@ -106,11 +130,14 @@ fn guard_voyage(before: State, after: State, edit tx: Tx) {
     true
   }
 
+  // A proof doesn't know that the job of arrivals waits until she's due, so this one is only
+  // checked.
   tx.guard_rule("a ship at sea doesn't change until she's due", is_due)
 
   if ship.status is :at_sea(passage) {
     leg = survey.of_leg(ship.lading, ship.port, passage.to)
-    tx.guard_rule("a ship goes to sea only with a clear survey", leg.is_clear())
+    kept_survey = tx.keeps_rule("a ship goes to sea only with a clear survey", leg.is_clear())
+    proved require kept_survey
   }
 }
 
@@ -193,11 +220,34 @@ pub fn add_arrivals(edit router: http.Router<Text>) {
 
 fn State.arrive(edit self, tx: Tx) {
   var ship = @ships.get(tx.user_id) else panic("a ship that's due is there")
-  for unloading in ship.arrive() {
-    @unloadings.insert((tx.user_id, unloading.offer.id), unloading)
-  }
-
+  @record(tx.user_id, ship.arrive())
   @ships.put(tx.user_id, ship)
+}
+
+fn State.record(edit self, player: Text, records: [Unloading]) {
+  claim identical(@ships, old @ships)
+  claim has_recorded(self, old self, player, records)
+
+  for done, record in records {
+    invariant has_recorded(self, old self, player, records[..done])
+
+    @unloadings.insert((player, record.offer.id), record)
+  }
+}
+
+// These records have been added for the player, and no other has changed.
+spec fn has_recorded(now: State, was: State, player: Text, records: [Unloading]) -> Bool {
+  (now.unloadings.sum_change(was.unloadings, record => record.tons())
+      == records.sum(it => it.tons()))
+    and now.unloadings.sum_change(was.unloadings, record => record.freight_paid())
+      == records.sum(it => it.freight_paid())
+    and (every record in records { now.unloadings.row((player, record.offer.id)) is not none })
+    and every key: LoadKey {
+      now.unloadings.row(key) == was.unloadings.row(key)
+        or (was.unloadings.row(key) is none and any record in records {
+          key == (player, record.offer.id) and now.unloadings.row(key) == record
+        })
+    }
 }
 
 // Deletes the rows of a player who has left. The library calls it as that player.
