@@ -380,8 +380,17 @@ test "each route keeps players apart" with scenarios {
   access_test.run(with_server, set_up_customer)
 }
 
+// The search replays the set-up's requests as these people. So that a launch and an acceptance can
+// succeed again, one of them has no ship yet, and one has taken no load.
+fn set_up_players(name: Str) -> Customer {
+  var players = set_up_customer(name)
+  players.people.push(sign_up("{name}-new"))
+  players.people.push(captain("{name}-empty"))
+  players
+}
+
 test "no sequence of requests breaks a rule" (seed: request_search.Seed) with scenarios {
-  request_search.run(with_server, seed, set_up_customer)
+  request_search.run(with_server, seed, set_up_players)
 }
 
 test "nobody else can tell that Ann has a ship" with scenarios {
