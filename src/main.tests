@@ -407,3 +407,35 @@ test "nobody else can tell that Ann has a ship" with scenarios {
     worlds.also_get(["/ship/survey?call=cinder_quay&call=saltwick"])
   })
 }
+
+test "nobody else can tell what Ann carries, has unloaded or has earned" with scenarios {
+  set_time_limit(5m)
+  two_worlds.run(with_server, worlds => {
+    (ann, bo) = (captain("ann"), captain("bo"))
+    _ = worlds.secretly(owner: ann, outsiders: [bo, anonymous()], () => {
+      offers = ann.get("/offers")
+      for position in [0, 1, 3] {
+        expect ann.post("/ship/cargo", acceptance(offers, position)).status() == 201
+      }
+
+      expect ann.post("/ship/cargo/{offers.text_at("offers.1.id")}/unload", "").status() == 200
+      ann.post("/ship/sail", `{"calls":["cinder_quay","saltwick"]}`)
+    })
+
+    // Bo handles the loads that she has aboard or has put ashore, and one that she didn't take.
+    offers = bo.get("/offers")
+    for position in 0..3 {
+      _ = bo.post("/ship/cargo/{offers.text_at("offers.{position}.id")}/unload", "")
+      expect bo.post("/ship/cargo", acceptance(offers, position)).status() == 201
+    }
+
+    expect bo.post("/ship/cargo/{offers.text_at("offers.1.id")}/unload", "").status() == 200
+    plan =
+      json.object().object(offers.text_at("offers.0.id"), spread(offers.int_at("offers.0.tons")))
+    expect bo.put("/ship/stowage", json.object().object("loads", plan).finish()).status() == 200
+    expect bo.put("/ship/ballast", `{"tanks":{"fore_peak":100}}`).status() == 200
+    expect bo.put("/ship/fuel", `{"tons":320}`).status() == 200
+    wait(50h)  // She has been paid at Cinder Quay, and is at sea again.
+    worlds.also_get(["/ship/survey?call=cinder_quay&call=saltwick", "/ship/unloadings?limit=1"])
+  })
+}

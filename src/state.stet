@@ -1,5 +1,7 @@
 // The stored data, and the rules that every change to it follows. The tables are private, so a
 // route reaches only the rows of the player who called it.
+part privacy
+
 import error
 import server/http { SignedIn }
 import server/jobs
@@ -155,6 +157,12 @@ pub fn State.offers_for(self, caller: SignedIn<Text>, now: Moment) -> List<Offer
 
 // The offers at the ship's port that the player hasn't taken yet.
 fn State.open_offers(self, player: Str, now: Moment) -> List<Offer> {
+  claim if succeeds and @ships.row(player) is some(ship) {
+    result == market.offers(ship.port, now).filter(
+      offer => not ship.lading.carries(offer.id) and @unloadings.row((player, offer.id)) is none
+    )
+  }
+
   ship = @ships.get(player) else fail no_ship()
   ship.check_in_port()
   market.offers(ship.port, now)

@@ -1,0 +1,41 @@
+// Proves that another player's ship and records make no difference to the ship and the offers that
+// a player is shown. Nothing calls this code.
+part of state
+
+type Outcome<T> = replied(T) | refused(error.Error)
+
+fn outcome<T>(read_state: fn() -> T fails error.Error) -> Outcome<T> {
+  :replied(read_state() catch refusal { return :refused(refusal) })
+}
+
+// Gives another player any ship or none, and any record of one load or none.
+// `fails nothing` makes sure that refusals are caught and compared too.
+pub fn others_are_hidden(
+  edit state: State,
+  caller: SignedIn<Text>,
+  now: Moment,
+  other: Text,
+  others_ship: Ship?,
+  id: Text,
+  others_record: Unloading?,
+) -> ProofOnly<Bool> fails nothing {
+  claim result
+
+  if other == caller.id { return proof_only(true) }
+  ship_before = outcome(() => state.ship_of(caller))
+  offers_before = outcome(() => state.offers_for(caller, now))
+
+  match others_ship {
+    some(ship) => state.ships.put(other, ship)
+    none => state.ships.remove(other)
+  }
+
+  match others_record {
+    some(record) => state.unloadings.put((other, id), record)
+    none => state.unloadings.remove((other, id))
+  }
+
+  ship_after = outcome(() => state.ship_of(caller))
+  offers_after = outcome(() => state.offers_for(caller, now))
+  proof_only(identical(ship_before, ship_after) and identical(offers_before, offers_after))
+}
