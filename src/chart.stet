@@ -26,3 +26,17 @@ test "every passage takes two to five days, and as long both ways" {
   expect from == to or 48 <= hours_between(from, to) <= 120
   expect hours_between(from, to) == hours_between(to, from)
 }
+
+// The proofs take the chart as given. The ports are in the table's order.
+test "each passage takes the hours that the chart shows, and each port has its depth" {
+  expect Port.all.map(from => Port.all.map(to => hours_between(from, to))) == [
+    [0, 49, 49, 51, 53, 50],
+    [49, 0, 69, 99, 95, 58],
+    [49, 69, 0, 60, 95, 98],
+    [51, 99, 60, 0, 54, 89],
+    [53, 95, 95, 54, 0, 54],
+    [50, 58, 98, 89, 54, 0],
+  ]
+
+  expect Port.all.map(port => port.depth) == [8.00, 8.00, 6.00, 7.20, 5.00, 6.60]
+}

@@ -1,4 +1,4 @@
-// The proofs take these tables as given, so this checks each space against its name.
+// The handbook is written from these tables, so this checks each space against its name.
 fn place_named(name: Str) -> Place {
   words = name.split('_').list()
   number = words[1].to_int() else panic("the name has its hold's number")
@@ -24,4 +24,11 @@ test "each hold and bottom tank is where its name says" {
   }
 
   expect Tank.fore_peak.section == 5 and Tank.aft_peak.section == 0
+}
+
+// The proof that cargo fits takes these sizes as given.
+test "every upper deck is one size, and every lower hold another" {
+  for hold in Hold.all {
+    expect hold.capacity == if hold.name.starts_with("upper") { 1440 } else { 800 }
+  }
 }

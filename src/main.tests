@@ -45,9 +45,12 @@ fn acceptance(offers: Reply, position: Int) -> Text {
 test "anyone can read the handbook" with scenarios {
   with_server(() => {
     handbook = anonymous().get("/handbook")
-    expect handbook.json_at("limits.min_gm_m") == "0.30"
     expect handbook.json_at("holds.lower_1_port")
       == `{"capacity_m3":800.0,"centre":{"forward_m":30,"starboard_m":-4,"height_m":4.00}}`
+    expect handbook.json_at("limits")
+      == `{"load_line_m":7.00,"max_trim_m":2.00,"min_gm_m":0.30,"max_list_degrees":3.0,"max_bending_tm":30000}`
+    expect handbook.json_at("ballast_tanks.bottom_4_starboard")
+      == `{"capacity_tons":246,"centre":{"forward_m":-30,"starboard_m":4,"height_m":0.75},"free_surface_tm":875}`
     expect handbook.int_at("fuel_tanks.centre.forward_m") == -50
     expect handbook.int_at("ports.saltwick.hours_to.cinder_quay") == 49
   })
@@ -138,6 +141,58 @@ test "a load that's put ashore is recorded, and can't be taken again" with scena
     expect latest.text_at("unloadings.0.unloaded_in") == "saltwick"
     earlier = ann.get("/ship/unloadings?from={latest.text_at("next")}")
     expect earlier.int_at("unloadings.size") == 1 and earlier.text_at("unloadings.0.id") == ids[0]
+  })
+}
+
+test "a player with no ship is told to launch one" with scenarios {
+  with_server(() => {
+    ann = sign_up("ann")
+    replies = [
+      ann.get("/offers"),
+      ann.get("/ship/survey?call=larkmouth"),
+      ann.put("/ship/fuel", `{"tons":400}`),
+      ann.post("/ship/cargo", `{"offer":"saltwick-2027-03-01-2","stowage":{"upper_2":480}}`),
+      ann.post("/ship/cargo/saltwick-2027-03-01-2/unload", ""),
+      ann.post("/ship/sail", `{"calls":["larkmouth"]}`),
+    ]
+
+    for reply in replies { expect reply.text_at("error") == "no_ship" }
+  })
+}
+
+test "her books and her holds show what was ordered" with scenarios {
+  with_server(() => {
+    // These are 480 t of salt for Cinder Quay, 390 t for Larkmouth, and 290 t of rails.
+    ann = captain("ann")
+    for order in [
+      `{"offer":"saltwick-2027-03-01-2","stowage":{"upper_2":480}}`,
+      `{"offer":"saltwick-2027-03-01-6","stowage":{"upper_2":300,"lower_1_port":90}}`,
+      `{"offer":"saltwick-2027-03-01-12","stowage":{"upper_3":290}}`,
+    ] {
+      expect ann.post("/ship/cargo", order).status() == 201
+    }
+
+    expect ann.post("/ship/cargo/saltwick-2027-03-01-12/unload", "").status() == 200
+    expect ann.put("/ship/fuel", `{"tons":310}`).status() == 200
+    moved =
+      ann.put("/ship/stowage", `{"loads":{"saltwick-2027-03-01-2":{"upper_2":80,"upper_1":400}}}`)
+    expect moved.json_at("cargo.0.stowage") == `{"upper_2":80,"upper_1":400}`
+    expect moved.json_at("cargo.1.stowage") == `{"upper_2":300,"lower_1_port":90}`
+    expect moved.json_at("cargo.1.volume_m3") == "351.0"
+    expect moved.json_at("holds.upper_2") == `{"tons":380,"free_m3":1098.0}`
+    expect moved.json_at("holds.upper_3") == `{"tons":0,"free_m3":1440.0}`
+
+    expect ann.post("/ship/sail", `{"calls":["cinder_quay"]}`).text_at("status") == "at_sea"
+    wait(50h)
+    ship = ann.get("/ship")
+    tons = ["tons_accepted", "tons_aboard", "tons_unloaded"].map(field => ship.int_at(field))
+    crowns = ["freight_earned", "fuel_bills", "balance"].map(field => ship.int_at(field))
+    expect tons == [1160, 390, 770] and crowns == [3810, 1000, 2810]
+
+    records = ann.get("/ship/unloadings")
+    expect records.text_at("unloadings.0.unloaded_in") == "cinder_quay"
+    expect records.text_at("unloadings.0.at").starts_with("2027-03-03T10:00")
+    expect [0, 1].map(at => records.int_at("unloadings.{at}.freight_paid")) == [3810, 0]
   })
 }
 
