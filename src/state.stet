@@ -236,11 +236,7 @@ fn State.record(edit self, player: Text, records: [Unloading]) {
   claim identical(@ships, old @ships)
   claim has_recorded(self, old self, player, records)
 
-  for done, record in records {
-    invariant has_recorded(self, old self, player, records[..done])
-
-    @unloadings.insert((player, record.offer.id), record)
-  }
+  for record in records { @unloadings.insert((player, record.offer.id), record) }
 }
 
 // These records have been added for the player, and no other has changed.

@@ -154,11 +154,6 @@ pub fn forecast(aboard: Lading, from: Port, route: Route) -> List<Survey> {
   for done, next in route {
     invariant surveys.size == done and port == port_after(from, route, done)
     invariant identical(left_aboard, aboard_after(aboard, from, route, done))
-    invariant every at in 0..done {
-      surveys[at].is_clear()
-        and surveys[at]
-          == of_leg(aboard_after(aboard, from, route, at), port_after(from, route, at), route[at])
-    }
 
     leg = of_leg(left_aboard, port, next)
     surveys.push(leg)

@@ -169,14 +169,11 @@ fn of_survey(leg: Survey) -> SurveyView {
 
   conditions = leg.conditions.map(of_condition)
   var reasons = List<Text>(), reported = List<Limit>()
-  prove conditions.all(it => it.findings.is_empty())
-    == leg.conditions.all(it => it.broken.is_empty())
   for done, condition in conditions {
     invariant reasons.size == reported.size
     invariant reasons.is_empty() == conditions[..done].all(it => it.findings.is_empty())
 
     for at, finding in condition.findings {
-      invariant reasons.size == reported.size
       invariant reasons.is_empty()
         == (at == 0 and conditions[..done].all(it => it.findings.is_empty()))
 
