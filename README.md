@@ -74,26 +74,57 @@ A refusal is `{"error": code, "message": text}`. Send an `idempotency-key` heade
 
 ## What's proved, checked and tested
 
-**Proved,** of the ship's own code:
-- No order or arrival puts a ship to sea without a clear survey of what she then carries.
-- A survey is clear exactly when she has the fuel and her weights are within the limits at all three
-  stages, by exact arithmetic. So rounding never decides it.
+**Proved, of the survey:**
+- Every ton of cargo and ballast is counted once, where its hold or tank is: along her, across her
+  and above her keel. A ballast tank costs stability just when it's neither empty nor full.
+- A survey is clear exactly when she has the fuel and is within the limits at all three stages, by
+  exact arithmetic. So rounding never decides it.
+- Each stage names just the limits that she breaks there. A player is given at least one reason
+  when she's refused, and none when she's cleared.
 - A ship that's cleared is within the load line, trim, stability, list and bending limits at every
   level of fuel on the way.
-- Ordered from one port to another, she sails if the survey is clear, and is otherwise held
-  with that survey. The same goes for each later leg.
-- Her displacement counts every ton of cargo and ballast once.
-- The tons accepted equal the tons aboard plus the tons unloaded.
-- No order changes her at sea. On arrival just that port's loads come off, and her earnings rise by
-  their freight. Nothing else changes her earnings.
+- With no tank overfilled, she's never cleared with over 10,176 t aboard, or with over 400 t more
+  on one side than on the other.
+- A route that's sailed straight after its preview gets the preview's surveys, leg by leg. She's
+  held just where it said, or else finishes the route. The two refuse the same routes.
 
-**Checked on every change** to the store, which saves nothing that breaks one of these:
-- A load stays aboard until it has a record of unloading. Records are final, and add up to the
-  ship's totals of tons and freight. No load is accepted twice.
-- A ship at sea had a clear survey, and doesn't change until she's due.
-- A player changes only their own ship and records.
+**Proved, of orders and voyages:**
+- Ordered from one port to another, she sails if the survey is clear, and is otherwise held with
+  that survey. The same goes for each later leg. She's due after the chart's hours.
+- No order changes her at sea, where only her fuel goes down. On arrival just that port's loads come
+  off, and her earnings rise by their freight. Nothing else changes her earnings.
+- The tons accepted equal the tons aboard plus the tons unloaded.
+- In port, she takes a load exactly when the plan places every ton and the holds have the room.
+  Restowing keeps the same loads, and overfills no hold. Any load that's aboard can be put ashore.
+- In port, she takes any ballast that her tanks can hold, and any more fuel, at the port's price.
+
+**Proved, of every route and of the job that brings ships in.** The store also checks these on
+every change, and saves nothing that breaks one:
+- No ship is put to sea without a clear survey of what she then carries.
+- A load stays aboard until it has a record of unloading, at the port where the ship is. Records
+  are final, and add up to the ship's totals of tons and freight. No load is accepted twice.
+- A player changes only their own ship and records, and has no records without a ship.
+
+**Proved, of privacy:** another player's ship and records make no difference to the ship or the
+offers that are looked up for you, or to a refusal of either. Your previews use only that ship.
+
+**Where the proofs stop:**
+- The limits are as src/seaworthy.stet states them, and the spaces as src/plans.stet does. The
+  chart's hours and depths, and the holds' volumes, are taken as given.
+- They cover calls that return, and take the store's word for its tables.
+- The rules about cargo end when a ship and all her records are deleted together. That only
+  deleting an account does so isn't proved.
+- That no load is accepted twice, and that the freight matches the records, are proved for data that
+  this program saved, starting from an empty store.
+- They don't cover signing in, reading a request or writing a reply, or that a handler passes on
+  the caller and the order that it was given.
+
+**Only checked,** on every change: a ship at sea doesn't change until she's due, so she never
+arrives early.
 
 **Only tested:** that the formulas are those of a floating box, against a model that adds up thin
-slices; where each hold and tank puts its weight, and which tanks count as slack; that cargo fits its
-holds; offers, fuel bills and sailing times; what the replies say; that nobody sees another's
-ship; and that all of this survives races, crashes and a failing disk.
+slices; the figures that are shown, beyond which side of a limit they're on; the chart and the
+handbook; what's on offer, and that a load comes aboard on those terms; that a restowed load goes
+where it was told to; that ships are brought in when they're due; what the replies say; that the
+list of unloadings and the replies to writes tell nothing of another player; and that all of this
+survives races, crashes and a failing disk.
