@@ -370,6 +370,44 @@ fn accept_with_key(player: TestClient, offers: Reply, position: Int) -> Reply {
     .post("/ship/cargo", acceptance(offers, position))
 }
 
+test "a player has 1,000 replies a day kept for retries, and no more" with scenarios {
+  set_time_limit(120s)
+  with_server(() => {
+    (ann, bo) = (captain("ann"), captain("bo"))
+    offers = ann.get("/offers")
+    accepted = accept_with_key(ann, offers, 0)
+
+    // The busiest honest day takes about 350: moving each of 152 loads, putting it ashore, and
+    // taking every offer at two ports.
+    for number in 1..1000 {
+      keyed = ann.with_header("idempotency-key", "fuel-{number}")
+      expect keyed.put("/ship/fuel", `{"tons":300}`).status() == 200
+    }
+
+    over = ann.with_header("idempotency-key", "one more")
+    for reply in [
+      over.put("/ship/fuel", `{"tons":400}`),
+      over.put("/ship/ballast", `{"tanks":{"fore_peak":100}}`),
+      over.put("/ship/stowage", `{"loads":{}}`),
+      over.post("/ship/cargo", acceptance(offers, 1)),
+      over.post("/ship/cargo/{offers.text_at("offers.0.id")}/unload", ""),
+      over.post("/ship/sail", `{"calls":["cinder_quay"]}`),
+    ] {
+      expect reply.status() == 429 and reply.text_at("error") == "too_many"
+    }
+
+    expect ann.get("/ship").body == accepted.body
+
+    // She can still retry, and give orders without a key. Nobody else is held up.
+    expect ann.put("/ship/fuel", `{"tons":310}`).status() == 200
+    expect accept_with_key(ann, offers, 0).body == accepted.body
+    expect accept_with_key(bo, offers, 0).status() == 201
+
+    wait(day + 1h)
+    expect over.put("/ship/fuel", `{"tons":400}`).int_at("fuel_tons") == 400
+  })
+}
+
 test "whatever fails as she arrives, the load is recorded and paid for once" with scenarios {
   with_server(() => {
     ann = captain("ann")
