@@ -71,6 +71,7 @@ that port's cargo is off. She sails only if she has the fuel, and all three are 
 | `GET /ship/unloadings?limit=50&from=NEXT` | | Every load that has come off, and what it paid |
 
 A refusal is `{"error": code, "message": text}`. Send an `idempotency-key` header to retry a write.
+You can use 1,000 keys in any 24 hours. After that a new key gets 429, and writes with none still work.
 
 ## What's proved, checked and tested
 
