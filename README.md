@@ -95,9 +95,11 @@ You can use 1,000 keys in any 24 hours. After that a new key gets 429, and write
 - No order changes her at sea, where only her fuel goes down. On arrival just that port's loads come
   off, and her earnings rise by their freight. Nothing else changes her earnings.
 - The tons accepted equal the tons aboard plus the tons unloaded.
-- In port, she takes a load exactly when the plan places every ton and the holds have the room.
-  Restowing keeps the same loads, and overfills no hold. Any load that's aboard can be put ashore.
+- In port, she takes a load or restows her cargo exactly when the plan places every ton and the holds
+  have the room. Each load goes where the plan says, and the others stay where they are.
+- A load comes aboard on the terms of today's offer at her port. Any load can be put ashore in port.
 - In port, she takes any ballast that her tanks can hold, and any more fuel, at the port's price.
+  Only buying fuel changes her bills, and only buying or burning it changes her fuel.
 
 **Proved, of every route and of the job that brings ships in.** The store also checks these on
 every change, and saves nothing that breaks one:
@@ -115,8 +117,8 @@ offers that are looked up for you, or to a refusal of either. Your previews use 
 - They cover calls that return, and take the store's word for its tables.
 - The rules about cargo end when a ship and all her records are deleted together. That only
   deleting an account does so isn't proved.
-- That no load is accepted twice, and that the freight matches the records, are proved for data that
-  this program saved, starting from an empty store.
+- Restowing, that no load is accepted twice, and that the freight matches the records are proved for
+  data that this program saved, starting from an empty store.
 - They don't cover signing in, reading a request or writing a reply, or that a handler passes on
   the caller and the order that it was given.
 
@@ -125,7 +127,7 @@ arrives early.
 
 **Only tested:** that the formulas are those of a floating box, against a model that adds up thin
 slices; the figures that are shown, beyond which side of a limit they're on; the chart and the
-handbook; what's on offer, and that a load comes aboard on those terms; that a restowed load goes
-where it was told to; that ships are brought in when they're due; what the replies say; that the
-list of unloadings and the replies to writes tell nothing of another player; and that all of this
-survives races, crashes and a failing disk.
+handbook; what's on offer, and that an open offer is found when you ask for it; that ships are
+brought in when they're due; what the replies say; that the list of unloadings and the replies to
+writes tell nothing of another player; the limit on idempotency keys; and that all of this survives
+races, crashes and a failing disk.

@@ -19,6 +19,8 @@ fn stowed_tons(stowage: Stowage) -> Int { Hold.all.sum(hold => Int(stowage.get(h
 pub data Load { offer: Offer, stowage: Stowage } where stowed_tons(stowage) == offer.tons
 
 pub fn Load.stowed(take offer: Offer, take stowage: Stowage) -> Load {
+  claim succeeds == places_every_ton(old stowage, old offer)
+
   planned = stowed_tons(stowage)
   if planned != offer.tons {
     fail error.bad_request(
@@ -28,6 +30,10 @@ pub fn Load.stowed(take offer: Offer, take stowage: Stowage) -> Load {
   }
 
   Load { offer, stowage }
+}
+
+pub spec fn places_every_ton(stowage: Stowage, offer: Offer) -> Bool {
+  Hold.all.sum(hold => Int(stowage.get(hold) else 0)) == offer.tons
 }
 
 fn Load.tons_in(self, hold: Hold) -> Int { @stowage.get(hold) else 0 }

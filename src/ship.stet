@@ -60,6 +60,8 @@ pub type Ship {
   claim every method except [accept] { @tons_accepted == old @tons_accepted }
   claim every method except [arrive] { @port == old @port }
   claim every method except [set_ballast] { identical(@lading.ballast, old @lading.ballast) }
+  claim every method except [fill_fuel_to, arrive] { @lading.fuel == old @lading.fuel }
+  claim every method except [fill_fuel_to] { @fuel_bills == old @fuel_bills }
 
 pub Ship is store.Row
 pub Ship is Equal
@@ -150,15 +152,92 @@ pub fn Ship.restow(edit self, plan: Map<Text, Stowage>) {
 
   claim if succeeds { lading.has_room(@lading.cargo) } else { identical(self, old self) }
 
+  // In port, a plan is carried out exactly when it places every ton of the loads that it names, and
+  // the holds have the room. Those loads go where it says, and the rest stay where they are.
+  claim if has_each_once(old @lading.cargo) {
+    succeeds == (old @status is not :at_sea(_) and is_workable(plan, old @lading.cargo))
+  }
+
+  claim if has_each_once(old @lading.cargo) and succeeds {
+    every at in 0..@lading.cargo.size {
+      @lading.cargo[at].stowage == planned_stowage(plan, (old @lading.cargo)[at])
+    }
+  }
+
   @check_in_port()
   var cargo = @lading.cargo
   for id, stowage in plan {
+    invariant cargo.size == @lading.cargo.size
+    invariant every at in 0..cargo.size { cargo[at].offer == @lading.cargo[at].offer }
+    invariant if has_each_once(@lading.cargo) {
+      every at, load in @lading.cargo {
+        identical(
+          cargo[at].stowage,
+          if _rest.has(load.offer.id) { load.stowage } else { planned_stowage(plan, load) },
+        )
+      }
+    }
+
+    invariant every named, parts in plan { _rest.has(named) or places(@lading.cargo, named, parts) }
+
     at = cargo.find_where(load => load.offer.id == id) else fail not_aboard()
+    prove if has_each_once(@lading.cargo) {
+      every other, load in @lading.cargo { load.offer.id != id or other == at }
+    }
+
+    prove if has_each_once(@lading.cargo) and places(@lading.cargo, id, stowage) {
+      lading.places_every_ton(stowage, cargo[at].offer)
+    }
+
+    prove if is_workable(plan, @lading.cargo) { places(@lading.cargo, id, stowage) }
     cargo[at] = Load.stowed(cargo[at].offer, stowage)
+  }
+
+  prove every hold in Hold.all {
+    if has_each_once(@lading.cargo) {
+      lading.space_used(cargo, hold) == planned_space(plan, @lading.cargo, hold)
+    }
+  } by {
+    space_as_planned(plan, @lading.cargo, cargo, hold)
   }
 
   check_room(cargo)
   @lading.cargo = cargo
+}
+
+spec fn planned_stowage(plan: Map<Text, Stowage>, load: Load) -> Stowage {
+  plan.get(load.offer.id) else load.stowage
+}
+
+spec fn is_workable(plan: Map<Text, Stowage>, cargo: [Load]) -> Bool {
+  (every id, stowage in plan { places(cargo, id, stowage) })
+    and every hold in Hold.all { planned_space(plan, cargo, hold) <= hold.capacity.units }
+}
+
+// That load is aboard, and this stowage has a place for every ton of it.
+spec fn places(cargo: [Load], id: Text, stowage: Stowage) -> Bool {
+  any load in cargo {
+    load.offer.id == id and lading.places_every_ton(stowage, load.offer)
+  }
+}
+
+spec fn planned_space(plan: Map<Text, Stowage>, cargo: [Load], hold: Hold) -> Int {
+  cargo.sum(
+    load => load.offer.commodity.space.units * (planned_stowage(plan, load).get(hold) else 0)
+  )
+}
+
+proof fn space_as_planned(plan: Map<Text, Stowage>, was: [Load], now: [Load], hold: Hold) {
+  require now.size == was.size
+  require every at, load in was {
+    now[at].offer == load.offer and identical(now[at].stowage, planned_stowage(plan, load))
+  }
+
+  claim lading.space_used(now, hold) == planned_space(plan, was, hold)
+
+  if was.size > 0 {
+    space_as_planned(plan, was[..was.size - 1], now[..now.size - 1], hold)
+  }
 }
 
 // Leaves a load on the quay, short of its destination. It earns nothing.

@@ -199,6 +199,15 @@ pub fn State.command(edit self, tx: Tx, order: fn(edit Ship) fails error.Error) 
 }
 
 pub fn State.accept(edit self, tx: Tx, offer_id: Str, stowage: Stowage) -> Ship {
+  // The load comes aboard on the terms of that offer at her port today, stowed as the player said.
+  claim if succeeds {
+    @ships.row(tx.user_id) == result
+      and result.lading.cargo.last() is some(load)
+      and load.offer.id == offer_id
+      and market.offers(result.port, tx.now).has(load.offer)
+      and load.stowage == stowage
+  }
+
   offers = @open_offers(tx.user_id, tx.now)
   offer = offers.first_where(it => it.id == offer_id)
     else fail error.new(404, "That load isn't on offer to you here today.", code: "no_offer")
