@@ -34,3 +34,29 @@ test "every fault has its reason, and so has a shortage of fuel" {
   expect reasons[1].starts_with("On leaving Saltwick: She lists 12.3° to port")
   expect reasons[2] == "She needs 1 t more fuel to reach Cinder Quay."
 }
+
+test "she's told of both ends, if unloading would tip her from one to the other" {
+  expect reasons_against(300, [
+    (:lower_4_port, 1400, :cinder_quay),
+    (:lower_4_starboard, 1400, :cinder_quay),
+    (:lower_1_port, 1300, :larkmouth),
+    (:lower_1_starboard, 1300, :larkmouth),
+  ])
+    == [
+      "On leaving Saltwick: She's down 2.09 m by the stern, and the limit is 2.00 m. Move weight forward.",
+      "After unloading at Cinder Quay: She's down 2.44 m by the head, and the limit is 2.00 m. Move weight aft.",
+    ]
+}
+
+test "she's told of both ports, if she's too deep for each" {
+  cargo = Hold.all.filter(hold => hold.across_m != 0).map(hold => {
+    tons: Tons = if hold.section is 1 | 4 { 1300 } else { 700 }
+    Load.stowed(load_for(:tern_shoals, tons), stow([(hold, tons)]))
+  })
+
+  expect of_survey(survey.of_leg(Lading { fuel: 300, cargo }, :larkmouth, :tern_shoals)).reasons
+    == [
+      "On leaving Larkmouth: She draws 6.94 m at her deeper end, and Larkmouth takes 6.00 m. Level her, or lighten her.",
+      "On reaching Tern Shoals: She draws 6.60 m at her deeper end, and Tern Shoals takes 5.00 m. Level her, or lighten her.",
+    ]
+}
