@@ -60,3 +60,34 @@ test "she's told of both ports, if she's too deep for each" {
       "On reaching Tern Shoals: She draws 6.60 m at her deeper end, and Tern Shoals takes 5.00 m. Level her, or lighten her.",
     ]
 }
+
+// What an explanation says once its numbers are taken out: what's wrong, which way, and the cure.
+fn gist(text: Str) -> Text {
+  var words = ""
+  for letter in text.chars {
+    if letter is not '0'..='9' | ',' | '.' | '-' { words.push_char(letter) }
+  }
+
+  words
+}
+
+type Part = Int where 0 <= it <= 3000
+
+test "the reasons give every different fault that any stage has, once" (
+  parts: [(Hold, Part, Bool); 6],
+  from: Port,
+  to: Port,
+) {
+  onward = Port.all.first_where(port => port != to) else panic("there are other ports")
+  cargo = parts.map(((hold, tons, comes_off)) => {
+    Load.stowed(load_for(if comes_off { to } else { onward }, tons), stow([(hold, tons)]))
+  })
+
+  view = of_survey(survey.of_leg(Lading { fuel: 300, cargo }, from, to))
+  var found = List<Text>()
+  for condition in view.conditions {
+    for finding in condition.findings { found.push_unique(gist(finding.explanation)) }
+  }
+
+  expect view.reasons.map(reason => gist(reason.cut_text(": ").1 else "")) == found
+}
