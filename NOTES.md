@@ -30,7 +30,9 @@
 - A voyage can't be changed at sea, where she also gets no offers and no surveys.
 - Being held is a 200, and costs nothing. Its survey stays as it was written until the next order
   to sail, which has to name the route again.
-- A survey's `reasons` give each broken limit once, at the first stage that breaks it.
+- A survey's `reasons` give each fault once, at the first stage that has it. A limit that's broken
+  the other way, or another port's depth, is another fault. If she hasn't the fuel to arrive, only
+  her departure is surveyed.
 - Figures are rounded toward danger. A list of over 30°, or any with no positive GM, is shown as
   null: she would roll over.
 - Cargo and ballast act at the middle of their space, however full it is. Fuel tanks always count

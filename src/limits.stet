@@ -28,6 +28,31 @@ fn is_within(limit: Limit, figures: Figures, port: Port) -> Bool {
   }
 }
 
+// The way in which a limit is broken. Two faults that differ need different cures.
+pub type Fault =
+  | overladen
+  | too_deep_for(Port)
+  | down(by_the_stern: Bool)
+  | unstable
+  | lists(to_starboard: Bool)
+  | rolls_over
+  | bends(hogs: Bool)
+
+pub fn fault(limit: Limit, figures: Figures, port: Port) -> Fault {
+  match limit {
+    :load_line => :overladen
+    :port_depth => :too_deep_for(port)
+    :trim => :down(by_the_stern: figures.trim_m > 0)
+    :stability => :unstable
+    :list => if figures.list_degrees is some(list) {
+      :lists(to_starboard: list > 0)
+    } else {
+      :rolls_over
+    }
+    :bending => :bends(hogs: figures.bending_tm > 0)
+  }
+}
+
 // Tells an apprentice how a broken limit is broken, and what would help.
 pub fn explain(limit: Limit, figures: Figures, port: Port) -> Text {
   match limit {

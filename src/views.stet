@@ -168,7 +168,7 @@ fn of_survey(leg: Survey) -> SurveyView {
   claim if leg.fuel_short >= 0 { result.reasons.is_empty() == leg.is_clear() }
 
   conditions = leg.conditions.map(of_condition)
-  var reasons = List<Text>(), reported = List<Limit>()
+  var reasons = List<Text>(), reported = List<limits.Fault>()
   for done, condition in conditions {
     invariant reasons.size == reported.size
     invariant reasons.is_empty() == conditions[..done].all(it => it.findings.is_empty())
@@ -177,8 +177,9 @@ fn of_survey(leg: Survey) -> SurveyView {
       invariant reasons.is_empty()
         == (at == 0 and conditions[..done].all(it => it.findings.is_empty()))
 
-      if reported.has(finding.limit) { continue }
-      reported.push(finding.limit)
+      fault = limits.fault(finding.limit, condition.figures, condition.port)
+      if reported.has(fault) { continue }
+      reported.push(fault)
       reasons.push("{occasion(condition)}: {finding.explanation}")
     }
   }
