@@ -5,7 +5,20 @@
   stable "at every port along the way", and also wants players to come back to a ship that was held.
   So each leg is cleared at the port where it starts, and that check includes the state that she's
   left in once the next port's cargo has come off. A ship with a bad third leg sails two, and is held.
+- **Should a player's own work in port be refused if it would sink her?** Only sailing is refused,
+  so that a plan can be reached a step at a time. She can lie in Saltwick's 8 m drawing 9.33 m, with
+  nearly twice the bending limit, at no cost.
+- **Should she buy fuel on the way?** A route may name 20 ports, but she never refuels by herself,
+  and full tanks last four legs at most. So every longer route ends with her held.
+- **May anyone make any number of accounts?** One address can make 600 an hour. Each can have 1,000
+  replies kept for retries, and about 260 accounts that do so fill a server with 256 MB. For up to a
+  day, nobody can then join or send a write with a key. Invitations, a lower rate of sign-ups or
+  keeping the replies on disk would each help.
+- **Is it enough to read the bending at every metre?** The true peak can lie between two readings,
+  so she can pass at 30,000 t·m when it's 30,010.
 - **Are the numbers right?** The spec gives no hull, limits, ports or prices, so all are invented.
+  Settle them before there are players: a ship at sea is only known to have the fuel and to be safe
+  by the numbers that she sailed under.
 - **Do players compete for loads?** Here they don't: each may take every load on offer once.
 
 ## Rules that must always hold
@@ -37,4 +50,5 @@
   null: she would roll over.
 - Cargo and ballast act at the middle of their space, however full it is. Fuel tanks always count
   as slack.
+- A `from` that isn't one of the player's own cursors gets the first page of unloadings.
 - Deleting an account deletes its ship and records, with any cargo that's aboard.

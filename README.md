@@ -67,11 +67,11 @@ that port's cargo is off. She sails only if she has the fuel, and all three are 
 | `PUT /ship/ballast` | `{"tanks": {TANK: tons}}` | Sets every tank. One that's left out is emptied |
 | `PUT /ship/fuel` | `{"tons"}` | Buys fuel up to that level, at most 450 t. She burns 2 t an hour |
 | `GET /ship/survey?call=PORT&call=PORT` | | Surveys a route without sailing, as far as she'd get |
-| `POST /ship/sail` | `{"calls": [PORT]}` | Sails to up to 20 ports in turn, or is held with a survey |
+| `POST /ship/sail` | `{"calls": [PORT]}` | Sails to up to 20 ports in turn, until a survey holds her. Full tanks last four legs at most |
 | `GET /ship/unloadings?limit=50&from=NEXT` | | Every load that has come off, and what it paid |
 
 A refusal is `{"error": code, "message": text}`. Send an `idempotency-key` header to retry a write.
-You can use 1,000 keys in any 24 hours. After that a new key gets 429, and writes with none still work.
+You can use 1,000 keys a day. After that a new key gets 429, and writes without one still work.
 
 ## What's proved, checked and tested
 
