@@ -137,6 +137,7 @@ fn Weights.worst_bending(self) -> (Int, Int) {
 
   var worst = 0, worst_at = 0
   for at in 0..length_m {
+    // No reading aft of here was worse.
     invariant every x in 0..at { seaworthy.hogging(self, 0, x).abs() <= worst.abs() }
 
     bending = @bending(at)

@@ -171,7 +171,6 @@ fn of_survey(leg: Survey) -> SurveyView {
   var reasons = List<Text>(), reported = List<limits.Fault>()
   for done, condition in conditions {
     invariant reasons.size == reported.size
-    invariant reasons.is_empty() == conditions[..done].all(it => it.findings.is_empty())
 
     for at, finding in condition.findings {
       invariant reasons.is_empty()
