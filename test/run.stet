@@ -1,11 +1,11 @@
-// Checks the built server, on real sockets and files. It's run in an empty folder, with the
-// program's path in PROGRAM, a free port in PORT, and its address in URL.
+// Checks the built server, on real sockets and files.
 import error
 import exec
 import json { Json }
 import settings
 import unix
 import web
+import ./helpers/built { start }
 
 data Login is Json { name: Text, password: Text }
 data Joined is Json { token: Text }
@@ -46,15 +46,6 @@ fn handle_every_offer(api: web.Client) -> Int {
   }
 
   tons
-}
-
-// Starts the server, and waits until it says that it's ready.
-fn start() -> exec.Child {
-  program = settings.program("PROGRAM") else panic("PROGRAM isn't set")
-  options = exec.Start { output: :pipe, error: :inherit, overrides: exec.any_environment() }
-  :started(server) = exec.start(program, options) else panic("the server didn't start")
-  if Exec.stream(server, :output)?.next() is none { panic("the server didn't start") }
-  server
 }
 
 fn main() {
