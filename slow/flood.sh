@@ -1,5 +1,5 @@
 #!/bin/sh
-# Runs test/flood.stet at full size, which takes about five minutes and 2 GB of disk.
+# Runs test/flood.stet at full size, which takes about fifteen minutes and 3 GB of disk.
 set -e
 cd "$(dirname "$0")/.."
 stet build
@@ -8,7 +8,11 @@ stet build test/flood.stet --dev -o tmp/flood
 top=$PWD
 folder=$(mktemp -d)
 trap 'rm -rf "$folder"' EXIT
-cd "$folder"
 export PORT="${PORT:-8099}"
-PROGRAM="$top/tmp/main" URL="http://127.0.0.1:$PORT" ACCOUNTS=400 MEMORY=256M "$top/tmp/flood"
+export PROGRAM="$top/tmp/main" URL="http://127.0.0.1:$PORT" ACCOUNTS=400 MEMORY=256M
+
+cd "$folder"
+FUEL_ONLY=1 "$top/tmp/flood"
+rm -r data
+"$top/tmp/flood"
 echo "The game stayed open."

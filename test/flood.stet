@@ -1,7 +1,9 @@
 // Floods the built server with retry keys, since a scene has no memory limit. ACCOUNTS and MEMORY
-// set the size, which is small here and full in slow/flood.sh.
+// set the size, which is small here and full in slow/flood.sh. Orders and keys are drawn at random,
+// unless FUEL_ONLY is set.
 import exec
 import json { Json }
+import random
 import settings
 import tasks
 import web
@@ -12,6 +14,7 @@ data Joined is Json { token: Text }
 data Offer is Json { id: Text, tons: Int, volume_m3: F64 }
 data Offers is Json { offers: List<Offer> }
 data Acceptance is Json { offer: Text, stowage: Map<Text, Int> }
+data StowagePlan is Json { loads: Map<Text, Map<Text, Int>> }
 data Ship is Json { cargo: List<Offer>, balance: Int }
 
 data Order { method: Text, path: Url, body: Text, key: Text? = none }
@@ -68,16 +71,20 @@ fn smallest_offer(api: web.Client) -> Offer {
 }
 
 // Shares a load between all twelve holds, by their sizes.
-fn acceptance(offer: Offer, take key: Text? = none) -> Order {
+fn spread(tons: Int) -> Map<Text, Int> {
   var stowage = Map<Text, Int>()
   for number in 1..=4 {
-    stowage["upper_{number}"] = offer.tons * 9 / 76
-    for side in ["port", "starboard"] { stowage["lower_{number}_{side}"] = offer.tons * 5 / 76 }
+    stowage["upper_{number}"] = tons * 9 / 76
+    for side in ["port", "starboard"] { stowage["lower_{number}_{side}"] = tons * 5 / 76 }
   }
 
-  odd_tons = offer.tons - stowage.values().sum()
+  odd_tons = tons - stowage.values().sum()
   stowage.get_or_insert("upper_2", 0) += odd_tons
-  body = json.encode(Acceptance { offer: offer.id, stowage })
+  stowage
+}
+
+fn acceptance(offer: Offer, take key: Text? = none) -> Order {
+  body = json.encode(Acceptance { offer: offer.id, stowage: spread(offer.tons) })
   Order { method: "POST", path: "/ship/cargo", body, key }
 }
 
@@ -92,11 +99,35 @@ fn take_loads(api: web.Client) {
   }
 }
 
+// An order that she can be given again and again in port, under a key of up to 10 KB. Her list
+// keeps her from sailing, so the replies have a survey too.
+fn drawn_order(edit rng: random.Rng, cargo: [Offer], number: Int) -> Order {
+  key = "{number}-" + "k".repeat(if rng.below(20) == 0 { rng.below(10_000) } else { 0 })
+  match rng.below(4) {
+    0 => fuel(300, key)
+    1 => Order { method: "PUT", path: "/ship/ballast", body: list_to_port(rng.below(600)), key }
+    2 => Order { method: "POST", path: "/ship/sail", body: `{"calls":["tern_shoals"]}`, key }
+    else => {
+      loads = Map.of(cargo[..rng.below(cargo.size + 1)], load => (copy load.id, spread(load.tons)))
+      Order { method: "PUT", path: "/ship/stowage", body: json.encode(StowagePlan { loads }), key }
+    }
+  }
+}
+
+fn list_to_port(fore_peak: Int) -> Text {
+  var tanks = json.object().put("fore_peak", fore_peak)
+  for number in 1..=4 { tanks = tanks.put("bottom_{number}_port", 246) }
+  json.object().object("tanks", tanks).finish()
+}
+
 // Uses all of an account's keys, and retries each.
-fn flood(api: web.Client) {
+fn flood(api: web.Client, seed: Int, is_fuel_only: Bool) {
   take_loads(api)
+  _ = expect_status(api, Order { method: "PUT", path: "/ship/ballast", body: list_to_port(0) }, 200)
+  cargo = api.get_json<Ship>("/ship").cargo
+  var rng = random.new(u64(seed))
   for number in 0..1000 {
-    order = fuel(300, "key-{number}")
+    order = if is_fuel_only { fuel(300, "{number}") } else { drawn_order(edit rng, cargo, number) }
     expect_first_reply(api, order, expect_status(api, order, 200))
   }
 
@@ -114,6 +145,7 @@ fn welcome(url: Url, name: Str, key: Text?) {
 fn main() {
   url = settings.url("URL") else panic("URL isn't set")
   accounts = settings.int("ACCOUNTS", min: 1) else 40
+  is_fuel_only = settings.has("FUEL_ONLY")
   memory = exec.EnvVar { name: "STET_MEMORY", value: settings.text("MEMORY") else "32M" }
   options = exec.Start { settings: [memory] }
   var server = built.start(options)
@@ -122,7 +154,9 @@ fn main() {
   anns_order = acceptance(smallest_offer(ann), "a")
   anns_reply = expect_status(ann, anns_order, 201)
 
-  _ = tasks.map_index(accounts, max_tasks: 8, number => flood(captain(url, "flood{number}")))
+  _ = tasks.map_index(accounts, max_tasks: 8, number => {
+    flood(captain(url, "flood{number}"), number, is_fuel_only)
+  })
 
   welcome(url, "newcomer", none)
   welcome(url, "careful", "a key")
