@@ -8,11 +8,13 @@ stet build test/flood.stet --dev -o tmp/flood
 top=$PWD
 folder=$(mktemp -d)
 trap 'rm -rf "$folder"' EXIT
-export PORT="${PORT:-8099}"
-export PROGRAM="$top/tmp/main" URL="http://127.0.0.1:$PORT" ACCOUNTS=400 MEMORY=256M
-
 cd "$folder"
-FUEL_ONLY=1 "$top/tmp/flood"
+export PORT="${PORT:-8099}"
+export PROGRAM="$top/tmp/main" URL="http://127.0.0.1:$PORT"
+
+ACCOUNTS=400 MEMORY=256M FUEL_ONLY=1 "$top/tmp/flood"
 rm -r data
-"$top/tmp/flood"
+
+# This one keeps memory about half full, which is when the library would drop replies.
+ACCOUNTS=400 MEMORY=64M "$top/tmp/flood"
 echo "The game stayed open."

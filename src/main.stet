@@ -9,6 +9,7 @@ import server/config
 import server/http
 import server/members
 import server/saved_state
+import server/saved_state_disk
 import ./accounts
 import ./preview
 import ./routes
@@ -18,6 +19,8 @@ fn add_routes(edit router: http.Router<Text>) {
   accounts.add_routes(edit router)
   routes.add_routes(edit router)
   state.add_arrivals(edit router)
+  state.add_expiry(edit router)
+  state.add_removals(edit router)
   router.health("/healthz", () => true)
 }
 
@@ -36,12 +39,15 @@ fn main() {
     logged_params: ["id"],  // The log shows each write's :id, so it mustn't be a secret.
   }
 
-  // Each key keeps its reply in memory for a day, and a reply is the whole ship.
-  store_options = saved_state.Options { max_idempotency_keys_per_caller: 1000 }
+  // Each key keeps its reply on the disk, and a reply is the whole ship.
+  store_options = saved_state.Options {
+    idempotency_key_ttl: state.key_lifetime,
+    max_idempotency_keys_per_caller: 1000,
+  }
 
   // Check the settings first, since opening the data may upgrade it, and that can't be undone.
   http_config.validate(host)
-  with saved_state.Store = database.open(store_options) {
+  with saved_state.Store = saved_state_disk.open(database, store_options) {
     cores.each(config.core_count(port), _ => {
       http.serve(
         host,

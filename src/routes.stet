@@ -1,11 +1,12 @@
 // The game's routes. Each reads a request, and leaves the decisions to the ship.
 import json { Json }
-import server/http { Anyone, Created, Request, Response, SignedIn }
+import server/http { Anyone, Request, Response, SignedIn }
 import server/verbs { Verbs }
 import ./handbook { Handbook }
 import ./hull { Fuel }
 import ./lading { Ballast, Stowage }
-import ./ship { Ship, ShipName }
+import ./replies
+import ./ship { ShipName }
 import ./state { database }
 import ./survey { Route }
 import ./views
@@ -28,9 +29,7 @@ pub fn add_routes(edit router: http.Router<Text>) {
 data NewShip is Json { name: ShipName }
 
 fn launch(caller: SignedIn<Text>, request: Request, new: NewShip) -> Response {
-  database.write(request, caller, (state, tx) => {
-    Created(views.of_ship(state.launch(tx, new.name), tx.now)).respond()
-  })
+  replies.write(request, caller, 201, (state, tx) => state.launch(tx, new.name))
 }
 
 fn show_ship(caller: SignedIn<Text>, request: Request) -> views.ShipView {
@@ -43,42 +42,40 @@ fn list_offers(caller: SignedIn<Text>, request: Request) -> views.OffersView {
   database.read(request, state => views.of_offers(state.offers_for(caller, now), now))
 }
 
-fn reply_with(ship: Ship) -> Response { http.json_of(200, views.of_ship(ship, Clock.now())) }
-
 data BallastPlan is Json { tanks: Ballast }
 
 fn set_ballast(caller: SignedIn<Text>, request: Request, plan: BallastPlan) -> Response {
-  database.write(request, caller, (state, tx) => {
-    reply_with(state.command(tx, ship => ship.set_ballast(plan.tanks)))
+  replies.write(request, caller, 200, (state, tx) => {
+    state.command(tx, ship => ship.set_ballast(plan.tanks))
   })
 }
 
 data FuelLevel is Json { tons: Fuel }
 
 fn fill_fuel(caller: SignedIn<Text>, request: Request, level: FuelLevel) -> Response {
-  database.write(request, caller, (state, tx) => {
-    reply_with(state.command(tx, ship => ship.fill_fuel_to(level.tons)))
+  replies.write(request, caller, 200, (state, tx) => {
+    state.command(tx, ship => ship.fill_fuel_to(level.tons))
   })
 }
 
 data Acceptance is Json { offer: Text, stowage: Stowage }
 
 fn accept(caller: SignedIn<Text>, request: Request, acceptance: Acceptance) -> Response {
-  database.write(request, caller, (state, tx) => {
-    Created(views.of_ship(state.accept(tx, acceptance.offer, acceptance.stowage), tx.now)).respond()
+  replies.write(request, caller, 201, (state, tx) => {
+    state.accept(tx, acceptance.offer, acceptance.stowage)
   })
 }
 
 data StowagePlan is Json { loads: Map<Text, Stowage> }
 
 fn restow(caller: SignedIn<Text>, request: Request, plan: StowagePlan) -> Response {
-  database.write(request, caller, (state, tx) => {
-    reply_with(state.command(tx, ship => ship.restow(plan.loads)))
+  replies.write(request, caller, 200, (state, tx) => {
+    state.command(tx, ship => ship.restow(plan.loads))
   })
 }
 
 fn put_ashore(caller: SignedIn<Text>, request: Request, id: Str) -> Response {
-  database.write(request, caller, (state, tx) => reply_with(state.put_ashore(tx, id)))
+  replies.write(request, caller, 200, (state, tx) => state.put_ashore(tx, id))
 }
 
 type PageSize = Int where 1 <= it <= 200
@@ -105,7 +102,7 @@ data SailingOrder is Json { calls: Route }
 
 // Being held isn't an error: it's saved, and the reply has the survey.
 fn sail(caller: SignedIn<Text>, request: Request, order: SailingOrder) -> Response {
-  database.write(request, caller, (state, tx) => {
-    reply_with(state.command(tx, ship => ship.sail(order.calls, tx.now)))
+  replies.write(request, caller, 200, (state, tx) => {
+    state.command(tx, ship => ship.sail(order.calls, tx.now))
   })
 }

@@ -3,8 +3,10 @@
 part privacy
 
 import error
+import sha256
 import server/http { SignedIn }
 import server/jobs
+import server/members
 import server/saved_state { Tx }
 import server/store
 import ./lading { Stowage, has_each_once }
@@ -29,9 +31,24 @@ UnloadingIndexes is store.Indexes<LoadKey, Unloading> {
   fn add_keys(edit self, key: LoadKey, unloading: Unloading) { @by_time.add((key.0, unloading.at)) }
 }
 
+pub const key_lifetime = 24h
+
+// A player, and the hash of an idempotency key, which may be too long for a table's key.
+type ReplyKey = (Text, [u8; 32])
+
+data KeptReply { body: Text, expires_at: Moment }
+data ReplyIndexes { expires: store.Due }
+
+ReplyIndexes is store.Indexes<ReplyKey, KeptReply> {
+  fn add_keys(edit self, _key: ReplyKey, reply: KeptReply) { @expires.add(reply.expires_at) }
+}
+
 pub type State {
   ships: store.Table<Text, Ship, store.InMemory, ShipIndexes> = store.Table(),  // by player
   unloadings: store.Table<LoadKey, Unloading, store.InMemory, UnloadingIndexes> = store.Table(),
+
+  // With a table on disk, the library keeps its idempotency keys there too.
+  replies: store.Table<ReplyKey, KeptReply, store.OnDisk, ReplyIndexes> = store.Table(),
 }
 
 pub State is store.Tables
@@ -42,10 +59,12 @@ pub State is saved_state.Stored {
   keeps_members = true
 
   fn rules(before: State, after: State, edit tx: Tx) {
-    State { ships, unloadings } = after  // A new table won't compile until it's listed here.
+    // A new table won't compile until it's listed here.
+    State { ships, unloadings, replies } = after
 
     only_own_rows = ships.all_changes(before.ships, (player, _, _) => player == tx.user_id)
       and unloadings.all_changes(before.unloadings, ((player, _), _, _) => player == tx.user_id)
+      and replies.all_changes(before.replies, ((player, _), _, _) => player == tx.user_id)
     kept_only_own_rows = tx.keeps_rule("a player can change only their own ship", only_own_rows)
     proved require kept_only_own_rows
 
@@ -263,9 +282,42 @@ spec fn has_recorded(now: State, was: State, player: Text, records: [Unloading])
     }
 }
 
-// Deletes the rows of a player who has left. The library calls it as that player.
-pub fn State.remove_member(edit self, edit tx: Tx, _member_id: Str) {
-  State { ships: _, unloadings: _ } = self  // A new table won't compile until it's listed here.
+// A reply outlasts its key, so that it's still there for a retry at the last moment.
+pub fn State.keep_reply(edit self, tx: Tx, key: Str, take body: Text) {
+  reply = KeptReply { body, expires_at: tx.now + key_lifetime + 10m }
+  @replies.put((tx.user_id, sha256.sha256(key)), reply)
+}
+
+pub fn State.reply_for(self, caller: SignedIn<Text>, key: Str) -> Text? {
+  @replies.get((caller.id, sha256.sha256(key)))?.body
+}
+
+// Removes each kept reply when it expires, for as long as the server runs.
+pub fn add_expiry(edit router: http.Router<Text>) {
+  database.background(edit router, operator => {
+    jobs.when_due(
+      database,
+      state => state.replies.times(it => it.expires),
+      (state, tx, key) => {
+        tx.act_for(operator, key.0)
+        state.replies.remove(key)
+      },
+    )
+  })
+}
+
+// Deletes the rows of each player who has left. The library makes those changes as that player.
+pub fn add_removals(edit router: http.Router<Text>) {
+  database.background(edit router, operator => {
+    members.clean_up_removed(operator, database, State.remove_member)
+  })
+}
+
+// Returns whether there may be more to delete. A day's replies can be too large to hold at once.
+pub fn State.remove_member(edit self, edit tx: Tx, _member_id: Str) -> Bool {
+  // A new table won't compile until it's listed here.
+  State { ships: _, unloadings: _, replies: _ } = self
   @ships.remove(tx.user_id)
   _ = @unloadings.remove_range(:under(tx.user_id))
+  not @replies.remove_range(:under(tx.user_id), limit: 20).is_empty()
 }

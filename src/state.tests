@@ -26,6 +26,8 @@ test "a player can change only their own ship" {
   expect broken_rule(before, "ann", state => state.ships.remove("ann")) is none
   expect broken_rule(before, "bo", state => state.ships.remove("ann")) == rule
   expect broken_rule(before, "ann", state => state.ships.put("bo", Ship("Gift"))) == rule
+  expect broken_rule(before, "ann", state => state.keep_reply(anns_tx(), "key", "\{}")) is none
+  expect broken_rule(before, "bo", state => state.keep_reply(anns_tx(), "key", "\{}")) == rule
 }
 
 fn ore() -> Offer { load_for(:cinder_quay, 500) }
@@ -147,13 +149,16 @@ test "a player who leaves takes only their own rows" {
   var before = State {}, tx = anns_tx()
   for player in ["ann", "anne"] {
     before.ships.put(player, laden())
-    _ = before.put_ashore(saved_state.fake_tx(player, Moment.epoch()), ore().id)
+    players_tx = saved_state.fake_tx(player, Moment.epoch())
+    _ = before.put_ashore(players_tx, ore().id)
+    for number in 0..50 { before.keep_reply(players_tx, "{number}", "\{}") }
   }
 
-  expect broken_rule(before, "ann", state => state.remove_member(edit tx, "ann")) is none
-  before.remove_member(edit tx, "ann")
+  expect broken_rule(before, "ann", state => _ = state.remove_member(edit tx, "ann")) is none
+  while before.remove_member(edit tx, "ann") {}
   expect before.ships.all().keys() == ["anne"]
   expect before.unloadings.all().keys() == [("anne", ore().id)]
+  expect before.replies.size() == 50 and before.replies.count_under("anne") == 50
 }
 
 // ## Whole games

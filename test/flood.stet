@@ -146,7 +146,9 @@ fn main() {
   url = settings.url("URL") else panic("URL isn't set")
   accounts = settings.int("ACCOUNTS", min: 1) else 40
   is_fuel_only = settings.has("FUEL_ONLY")
-  memory = exec.EnvVar { name: "STET_MEMORY", value: settings.text("MEMORY") else "32M" }
+
+  // 48 MB is the least that a store on disk asks for.
+  memory = exec.EnvVar { name: "STET_MEMORY", value: settings.text("MEMORY") else "48M" }
   options = exec.Start { settings: [memory] }
   var server = built.start(options)
 
