@@ -3,7 +3,9 @@ import json
 import tasks
 import server/access_test { Customer }
 import server/request_search
-import server/scenarios { Reply, TestClient, anonymous, as_user, day, kill, start, wait }
+import server/scenarios {
+  Reply, TestClient, anonymous, as_user, day, kill, power_loss, start, wait,
+}
 import server/two_worlds
 
 fn with_server(scenario: fn()) { scenarios.run(main, scenario) }
@@ -405,6 +407,107 @@ test "a player has 1,000 replies a day kept for retries, and no more" with scena
 
     wait(day + 1h)
     expect over.put("/ship/fuel", `{"tons":400}`).int_at("fuel_tons") == 400
+  })
+}
+
+// One of each kind of order, under keys that begin with this text. They leave her at sea.
+fn give_every_order(player: TestClient, prefix: Str) -> List<Reply> {
+  orders: List<(Text, Text, Text)> = [
+    ("POST", "/ship", `{"name":"Plimsoll"}`),
+    ("POST", "/ship/cargo", `{"offer":"saltwick-2027-03-01-2","stowage":{"upper_2":480}}`),
+    ("POST", "/ship/cargo", `{"offer":"saltwick-2027-03-01-12","stowage":{"upper_3":290}}`),
+    ("PUT", "/ship/stowage", `{"loads":{"saltwick-2027-03-01-2":{"upper_1":480}}}`),
+    ("POST", "/ship/cargo/saltwick-2027-03-01-12/unload", ""),
+    ("PUT", "/ship/ballast", `{"tanks":{"fore_peak":100}}`),
+    ("PUT", "/ship/fuel", `{"tons":310}`),
+    ("POST", "/ship/sail", `{"calls":["cinder_quay"]}`),
+  ]
+
+  var replies = List<Reply>()
+  for number, (method, path, body) in orders {
+    replies.push(player.with_header("idempotency-key", "{prefix}{number}").call(method, path, body))
+  }
+
+  replies
+}
+
+test "for a day, a retry of any order gets its first reply and changes nothing" with scenarios {
+  prefix = "k".repeat(each(1, 10_000))
+  with_server(() => {
+    ann = sign_up("ann")
+    firsts = give_every_order(ann, prefix)
+    expect firsts.map(it => it.status()) == [201, 201, 201, 200, 200, 200, 200, 200]
+
+    power_loss()
+    start([])
+    wait(day - 1m)
+    before = ann.get("/ship")
+    for number, retry in give_every_order(ann, prefix) {
+      expect retry.status() == firsts[number].status() and retry.body == firsts[number].body
+      expect retry.header("content-type") == "application/json"
+      expect retry.header("x-already-done") == "1"
+    }
+
+    expect ann.get("/ship").body == before.body
+  })
+}
+
+test "a key gets a reply only for its own player, request and day" with scenarios {
+  with_server(() => {
+    (ann, bo) = (captain("ann"), captain("bo"))
+    (anns, bos) = (ann.with_header("idempotency-key", "a"), bo.with_header("idempotency-key", "a"))
+    for _ in 0..2 {
+      expect anns.put("/ship/fuel", `{"tons":310}`).text_at("name") == "Lucky ann"
+      expect bos.put("/ship/fuel", `{"tons":310}`).text_at("name") == "Lucky bo"
+    }
+
+    expect anns.put("/ship/fuel", `{"tons":320}`).text_at("error") == "key_reused"
+
+    // The key is free again a little before its old reply is removed.
+    wait(day + 1m)
+    expect anns.put("/ship/fuel", `{"tons":320}`).int_at("fuel_tons") == 320
+    wait(1h)
+    expect ann.put("/ship/fuel", `{"tons":330}`).status() == 200
+    expect anns.put("/ship/fuel", `{"tons":320}`).int_at("fuel_tons") == 320
+  })
+}
+
+test "twins with one key get one reply" with scenarios {
+  with_server(() => {
+    ann = captain("ann")
+    offers = ann.get("/offers")
+    twins = simulate(only: [], () => tasks.map_index(3, _ => accept_with_key(ann, offers, 0)))
+    ship = ann.get("/ship")
+    expect twins.all(it => it.status() == 201 and it.body == ship.body)
+    expect ship.int_at("cargo.size") == 1
+  })
+}
+
+test "a kept reply leaves the disk after its day" with scenarios {
+  with_server(() => {
+    // Only a reply has this text, since a saved ship isn't JSON.
+    in_a_reply = `"name":"Plimsoll"`
+    _ = give_every_order(sign_up("ann"), "key")
+    expect scenarios.count_files_containing(in_a_reply) > 0
+    wait(3 * day)
+    expect scenarios.count_files_containing(in_a_reply) == 0
+  })
+}
+
+test "a classmate's keys don't keep others at that address from joining or logging in"
+    with scenarios {
+  set_time_limit(120s)
+  with_server(() => {
+    _ = sign_up("ann")
+    for number in 0..=1000 {
+      keyed = anonymous().with_header("idempotency-key", "{number}")
+      expect keyed.post("/login", "name=ann&password=ann+password", :form).status() == 200
+    }
+
+    bos = anonymous().with_header("idempotency-key", "0")
+    for path in ["/join", "/login"] {
+      expect bos.post(path, "name=bo&password=bo+password", :form).text_at("name") == "bo"
+    }
   })
 }
 
