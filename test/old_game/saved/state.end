@@ -1,0 +1,2 @@
+
+1648102783 9809 15 2 4630
