@@ -300,10 +300,19 @@ pub fn add_expiry(edit router: http.Router<Text>) {
       state => state.replies.times(it => it.expires),
       (state, tx, key) => {
         tx.act_for(operator, key.0)
-        state.replies.remove(key)
+        state.expire_reply(tx, key)
       },
     )
   })
+}
+
+fn State.expire_reply(edit self, tx: Tx, key: ReplyKey) {
+  // The rules keep this true, but their proof starts from any rows at all.
+  if not @ships.has(tx.user_id) and @unloadings.count_under(tx.user_id) > 0 {
+    panic("a player with no ship has no records")
+  }
+
+  @replies.remove(key)
 }
 
 // Deletes the rows of each player who has left. The library makes those changes as that player.
