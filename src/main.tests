@@ -530,6 +530,44 @@ test "whatever fails as she arrives, the load is recorded and paid for once" wit
   })
 }
 
+test "logging out leaves a ship and her records as they were" with scenarios {
+  with_server(() => {
+    bo = captain("bo")
+    offers = bo.get("/offers")
+    for position in 0..2 {
+      expect bo.post("/ship/cargo", acceptance(offers, position)).status() == 201
+    }
+
+    expect bo.post("/ship/cargo/{offers.text_at("offers.1.id")}/unload", "").status() == 200
+    (ship, records) = (bo.get("/ship"), bo.get("/ship/unloadings"))
+    expect ship.int_at("cargo.size") == 1 and records.int_at("unloadings.size") == 1
+
+    expect bo.post("/logout", "").status() == 204
+    expect bo.get("/ship").status() == 401
+    wait(1m)  // An account's rows are deleted in the background.
+    again = log_in("bo")
+    expect again.get("/ship").body == ship.body
+    expect again.get("/ship/unloadings").body == records.body
+  })
+}
+
+test "a ship sails on while her player is logged out" with scenarios {
+  with_server(() => {
+    cy = captain("cy")
+    freight = load_for_cinder_quay(cy)
+    expect cy.post("/ship/sail", `{"calls":["cinder_quay"]}`).text_at("status") == "at_sea"
+    expect cy.post("/logout", "").status() == 204
+
+    wait(49h)
+    again = log_in("cy")
+    (ship, records) = (again.get("/ship"), again.get("/ship/unloadings"))
+    expect ship.text_at("status") == "in_port" and ship.text_at("port") == "cinder_quay"
+    expect ship.int_at("freight_earned") == freight and ship.int_at("tons_aboard") == 0
+    expect records.int_at("unloadings.size") == 1
+    expect records.int_at("unloadings.0.freight_paid") == freight
+  })
+}
+
 test "a player can leave while their ship is at sea" with scenarios {
   with_server(() => {
     (ann, bo) = (captain("ann"), captain("bo"))
