@@ -15,6 +15,9 @@ import ./preview
 import ./routes
 import ./state { database }
 
+// A ship goes only with her player's account, and this is the only way that an account goes.
+claim never uses members.remove_account except [accounts.leave]
+
 fn add_routes(edit router: http.Router<Text>) {
   accounts.add_routes(edit router)
   routes.add_routes(edit router)

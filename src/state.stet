@@ -73,10 +73,16 @@ pub State is saved_state.Stored {
       tx.keeps_rule("a player with no ship has no records", has_ship_or_nothing)
     proved require kept_has_ship_or_nothing
 
+    ship_stays = ships.has(tx.user_id) or not before.ships.has(tx.user_id) or has_left(tx)
+    kept_ship = tx.keeps_rule("a ship goes only once her player's account has gone", ship_stays)
+    proved require kept_ship
+
     guard_cargo(before, after, edit tx)
     guard_voyage(before, after, edit tx)
   }
 }
+
+fn has_left(tx: Tx) -> Bool { tx.members.get(tx.user_id) is none }
 
 // The rest hold for as long as the player has a ship, which is until they leave the game.
 
@@ -318,7 +324,11 @@ fn State.expire_reply(edit self, tx: Tx, key: ReplyKey) {
 // Deletes the rows of each player who has left. The library makes those changes as that player.
 pub fn add_removals(edit router: http.Router<Text>) {
   database.background(edit router, operator => {
-    members.clean_up_removed(operator, database, State.remove_member)
+    members.clean_up_removed(operator, database, (state, tx, id) => {
+      // A proof doesn't know whom the library calls this for.
+      if not has_left(tx) { panic("only a player who has left is cleaned up after") }
+      state.remove_member(edit tx, id)
+    })
   })
 }
 

@@ -145,6 +145,20 @@ test "the freight earned matches the records" {
     == "the freight earned matches the records"
 }
 
+test "a ship goes only once her player's account has gone" {
+  var tx = anns_tx(), before = State {}
+  id = members.add_account(edit tx, "ann", members.no_password(), database).id
+  saved_state.act_as(edit tx, id)
+  before.ships.put(id, each(Ship("Plimsoll"), laden(), at_sea()))
+
+  saved_state.run_rules(before, State {}, edit tx)
+  expect tx.broken_rule.map(rule => "{rule.text()}")
+    == "a ship goes only once her player's account has gone"
+
+  // This change's store has no members.
+  expect broken_rule(before, id, state => state.ships.remove(id)) is none
+}
+
 test "a player who leaves takes only their own rows" {
   var before = State {}, tx = anns_tx()
   for player in ["ann", "anne"] {
