@@ -333,7 +333,7 @@ pub fn add_removals(edit router: http.Router<Text>) {
 }
 
 // Returns whether there may be more to delete. A day's replies can be too large to hold at once.
-pub fn State.remove_member(edit self, edit tx: Tx, _member_id: Str) -> Bool {
+fn State.remove_member(edit self, edit tx: Tx, _member_id: Str) -> Bool {
   // A new table won't compile until it's listed here.
   State { ships: _, unloadings: _, replies: _ } = self
   @ships.remove(tx.user_id)
