@@ -583,6 +583,19 @@ test "a player can leave while their ship is at sea" with scenarios {
   })
 }
 
+test "deleting an account erases its ship, records and kept replies" with scenarios {
+  with_server(() => {
+    ann = sign_up("ann")
+    _ = give_every_order(ann, "key")
+    traces = ["Plimsoll", "saltwick-2027-03-01-12"]
+    for trace in traces { expect scenarios.count_files_containing(trace) > 0 }
+
+    expect ann.delete("/me").status() == 204
+    wait(day - 1h)  // The replies haven't expired yet.
+    for trace in traces { expect scenarios.count_files_containing(trace) == 0 }
+  })
+}
+
 // The last build with no table on disk saved this game, and sent these replies, on 2027-01-08. Ann
 // has just sailed, under the key "a". Bo has put a load ashore, and is held.
 const old_game = embed "../test/old_game/saved/"
