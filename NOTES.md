@@ -1,7 +1,11 @@
 # Notes
 
 ## Open questions
-None.
+- **What should give if retry keys fill the disk?** They can't fill memory, but there's no limit on
+  accounts, and each can keep 3 to 65 MB of replies for a day. The flood of 400 accounts takes about
+  1 GB. On a full disk, joining, logging in and orders get 507, which breaks rule 7. Only
+  fewer accounts, fewer keys or dropped replies would rule that out, so for now the disk has to be
+  large enough.
 
 ## Rules that must always hold
 1. My ship never gets permission to sail outside the limits for depth, stability or bending: at
@@ -42,4 +46,5 @@ None.
 - Cargo and ballast act at the middle of their space, however full it is. Fuel tanks always count
   as slack.
 - A `from` that isn't one of the player's own cursors gets the first page of unloadings.
-- Deleting an account deletes its ship and records, with any cargo that's aboard.
+- Joining, logging in and logging out ignore a retry key, so those at one address share no quota.
+- Deleting an account deletes its ship, records and kept replies, with any cargo that's aboard.

@@ -10,6 +10,24 @@ days. Come back to your freight, or to the survey that held you in port.
     tmp/main
 
 It listens on `HOST` and `PORT` (127.0.0.1 and 8080), and keeps its data in `DATA` (data/).
+`STET_MEMORY` limits its memory. 256M has been tried under a flood, and the least that works is 48M.
+
+### What grows with use
+
+| What | Where it's kept | How much an account can add |
+|-|-|-|
+| Retry keys and their replies | On the disk, for a day | 1,000 a day. That's about 3 MB with ten loads aboard, and at most about 65 MB |
+| Records of unloading | In memory and on the disk, until the account is deleted | 15 a day on average, which is under 3 KB |
+| The account, its sessions and its ship | The same | About 10 KB with ten loads aboard. It stops at 20 sessions and 152 loads |
+
+One address can make 600 accounts an hour. The log, on standard error, also grows with each write.
+
+The disk's caches and indexes level off at about half of the memory limit, however many keys there
+are, and the log may then warn that half of memory is used. Writes get 507 from three quarters, so
+allow four times what the accounts, ships and records take. They also get 507 if the disk is full.
+
+A game from a build that kept its keys in memory opens as it is. That build can't open it again, so
+copy `DATA` first if you may want to go back.
 
 ## A first voyage
 
@@ -71,7 +89,8 @@ that port's cargo is off. She sails only if she has the fuel, and all three are 
 | `GET /ship/unloadings?limit=50&from=NEXT` | | Every load that has come off, and what it paid |
 
 A refusal is `{"error": code, "message": text}`. Send an `idempotency-key` header to retry a write.
-You can use 1,000 keys a day. After that a new key gets 429, and writes without one still work.
+For a day, a retry of an order gets the first reply and changes nothing. You can use 1,000 keys a
+day. After that a new key gets 429, and writes without one still work.
 
 ## What's proved, checked and tested
 
@@ -101,33 +120,40 @@ You can use 1,000 keys a day. After that a new key gets 429, and writes without 
 - In port, she takes any ballast that her tanks can hold, and any more fuel, at the port's price.
   Only buying fuel changes her bills, and only buying or burning it changes her fuel.
 
-**Proved, of every route and of the job that brings ships in.** The store also checks these on
-every change, and saves nothing that breaks one:
+**Proved, of every route and every background job.** The store also checks these on every change,
+and saves nothing that breaks one:
 - No ship is put to sea without a clear survey of what she then carries.
 - A load stays aboard until it has a record of unloading, at the port where the ship is. Records
   are final, and add up to the ship's totals of tons and freight. No load is accepted twice.
-- A player changes only their own ship and records, and has no records without a ship.
+- A player changes only their own ship, records and kept replies, and has no records without a ship.
+- A ship and her records are removed only once her player's account is gone. The compiler checks
+  that only the handler of `DELETE /me` can remove an account.
 
-**Proved, of privacy:** another player's ship and records make no difference to the ship or the
-offers that are looked up for you, or to a refusal of either. Your previews use only that ship.
+**Proved, of privacy:** another player's ship, records and kept replies make no difference to the
+ship, the offers or the kept reply that are looked up for you, or to a refusal of the first two.
+Your previews use only that ship.
 
 **Where the proofs stop:**
 - The limits are as src/seaworthy.stet states them, and the spaces as src/plans.stet does. The
   chart's hours and depths, and the holds' volumes, are taken as given.
 - They cover calls that return, and take the store's word for its tables.
-- The rules about cargo end when a ship and all her records are deleted together. That only
-  deleting an account does so isn't proved.
+- The rules about cargo end when the account is deleted. That no other route is given the handler
+  of `DELETE /me` isn't proved, and is tested only for logging out.
+- The store's rules don't stop a change from swapping a ship that has never carried anything for a
+  new one. No route does.
 - Restowing, that no load is accepted twice, and that the freight matches the records are proved for
   data that this program saved, starting from an empty store.
 - They don't cover signing in, reading a request or writing a reply, or that a handler passes on
   the caller and the order that it was given.
 
 **Only checked,** on every change: a ship at sea doesn't change until she's due, so she never
-arrives early.
+arrives early. The job that deletes a leaver's rows checks that the account is gone.
 
 **Only tested:** that the formulas are those of a floating box, against a model that adds up thin
 slices; the figures that are shown, beyond which side of a limit they're on; the chart and the
 handbook; what's on offer, and that an open offer is found when you ask for it; that ships are
 brought in when they're due; what the replies say; that the list of unloadings and the replies to
-writes tell nothing of another player; the limit on idempotency keys; and that all of this survives
-races, crashes and a failing disk.
+writes tell nothing of another player; the limit on idempotency keys; that a retry gets the first
+reply and is carried out once; that a flood of keys leaves the game open; that a deleted account's
+rows are erased; that an older saved game opens; and that play survives races, crashes and a failing
+disk. test/flood.stet is a small flood, and `slow/flood.sh` runs it with 400 accounts.

@@ -1,5 +1,5 @@
 #!/bin/sh
-# Runs test/flood.stet at full size, which takes about fifteen minutes and 3 GB of disk.
+# Runs test/flood.stet at full size, which takes about ten minutes and 2 GB of disk.
 set -e
 cd "$(dirname "$0")/.."
 stet build
