@@ -1,11 +1,7 @@
 # Notes
 
 ## Open questions
-- **What should give if retry keys fill the disk?** They can't fill memory, but there's no limit on
-  accounts, and each can keep 3 to 65 MB of replies for a day. The flood of 400 accounts takes about
-  1 GB. On a full disk, joining, logging in and orders get 507, which breaks rule 7. Only
-  fewer accounts, fewer keys or dropped replies would rule that out, so for now the disk has to be
-  large enough.
+None.
 
 ## Rules that must always hold
 1. My ship never gets permission to sail outside the limits for depth, stability or bending: at
@@ -15,12 +11,17 @@
 4. I'm paid the agreed freight exactly once for each load that reaches its port, and for no other.
 5. Nothing aboard changes at sea except the fuel, and she never arrives early.
 6. Nobody else can see or change my ship.
-7. Nobody's retry keys can keep me from joining, logging in or commanding my ship.
+7. While the disk has room, nobody's retry keys can keep me from joining, logging in or commanding
+   my ship.
 8. An order that I retry with its key within a day is carried out once.
 9. My ship, her cargo and her records go only when I delete my account.
+10. A trial changes nothing, and tells me nothing of another player.
+11. A plan is carried out whole or not at all. Straight after its trial, it gives just the ship,
+    surveys, freight and fuel bill that the trial showed.
 
 ## Other rules
 - Anyone may make any number of accounts, with no invitation. One address can make 600 an hour.
+- Whoever runs the game has to give it enough disk. No limit keeps retry keys from filling it.
 - The hull, limits, chart and prices are settled.
 - A ship starts at Saltwick with 300 t of free fuel and no money. Money is in whole crowns.
 - Fuel is bought on account, so a balance can be negative and nobody is stranded. It can't be sold
@@ -31,13 +32,14 @@
 - A load that's put ashore early costs nothing, but that player can't take it again.
 - A player's own work in port may leave her outside the limits. `findings` says so, and only
   sailing is refused.
-- Each leg is cleared at the port where it starts. A ship with a bad third leg sails two, and is held.
+- Each leg is cleared at the port where it starts. Ordered to sail with a bad third leg, she sails
+  two, and is held. A plan with such a leg is refused whole.
 - The bending limit applies to the readings at every metre, and not between them.
 - Work in port takes no time, and she starts her next leg the moment that she arrives. If the server
   was down, she arrives as of when she was due.
 - A voyage can't be changed at sea, where she also gets no offers and no surveys.
 - Being held is a 200, and costs nothing. Its survey stays as it was written until the next order
-  to sail, which has to name the route again.
+  to sail, or a plan that sails her. Either has to name the route again.
 - A survey's `reasons` give each fault once, at the first stage that has it. A limit that's broken
   the other way, or another port's depth, is another fault. If she hasn't the fuel to arrive, only
   her departure is surveyed.
@@ -45,6 +47,12 @@
   null: she would roll over.
 - Cargo and ballast act at the middle of their space, however full it is. Fuel tanks always count
   as slack.
+- A part of a plan that's null, malformed or out of range, such as 451 t of fuel, gets its 400 in its
+  turn, so the fault of an earlier part comes first. Each load in `unload` and `accept` has a turn
+  of its own.
+- A body that isn't a JSON object, or has a field that's unknown or repeated, is refused ahead of
+  `named_twice`. That in turn comes ahead of `at_sea` and `no_ship`.
+- If a plan's `restow` overfills a hold, the message names each load that it adds to that hold.
 - A `from` that isn't one of the player's own cursors gets the first page of unloadings.
 - Joining, logging in and logging out ignore a retry key, so those at one address share no quota.
 - Deleting an account deletes its ship, records and kept replies, with any cargo that's aboard.
