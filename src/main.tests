@@ -633,6 +633,56 @@ test "a game that was saved with its keys in memory still opens" with scenarios 
   })
 }
 
+// ## Loading plans
+
+// These tests write "#4" for the ID of the day's fourth load at Saltwick.
+fn with_ids(text: Str) -> Text { text.replace("#", "saltwick-2027-03-01-") }
+
+fn trial(player: TestClient, plan: Str) -> Reply { player.post("/ship/trial", with_ids(plan)) }
+
+// All that a player in port can see of their game.
+fn game_of(player: TestClient) -> List<Text> {
+  [player.get("/ship").body, player.get("/offers").body, player.get("/ship/unloadings").body]
+}
+
+fn captain_with_loads_2_and_4(name: Str) -> TestClient {
+  player = captain(name)
+  for order in [
+    `{"offer":"#2","stowage":{"lower_1_port":480}}`,
+    `{"offer":"#4","stowage":{"lower_1_starboard":770}}`,
+  ] {
+    expect player.post("/ship/cargo", with_ids(order)).status() == 201
+  }
+
+  player
+}
+
+// These parts move load 2 to where load 4 is, and take load 12 in its place.
+const shuffle = `"restow":{"#2":{"lower_1_starboard":480}},`
+  + `"accept":[{"offer":"#12","stowage":{"lower_1_port":290}}]`
+
+test "in a trial, a load may take the room that another has left" with scenarios {
+  with_server(() => {
+    ann = captain_with_loads_2_and_4("ann")
+    before = game_of(ann)
+    tried = trial(ann, "\{\"unload\":[\"#4\"],{shuffle}}")
+    expect tried.status() == 200 and tried.body == "\{\"ship\":{tried.json_at("ship")}}"
+    tons = ["accepted", "aboard", "unloaded"].map(it => tried.int_at("ship.tons_{it}"))
+    expect tons == [1540, 770, 770]
+    expect game_of(ann) == before
+  })
+}
+
+test "a part that's left out of a plan changes nothing" with scenarios {
+  with_server(() => {
+    ann = captain_with_loads_2_and_4("ann")
+    ballasted = ann.put("/ship/ballast", `{"tanks":{"fore_peak":100}}`)
+    expect trial(ann, `{}`).json_at("ship") == ballasted.body
+    expect trial(ann, `{"fuel_tons":310}`).json_at("ship.ballast") == `{"fore_peak":100}`
+    expect trial(ann, `{"ballast":{}}`).json_at("ship.ballast") == `{}`
+  })
+}
+
 // ## Tests that find every route by themselves
 
 fn set_up_customer(name: Str) -> Customer {
@@ -657,6 +707,7 @@ fn set_up_customer(name: Str) -> Customer {
   expect owner.put("/ship/stowage", json.object().object("loads", plan).finish()).status() == 200
   expect owner.post("/ship/cargo/{offers.text_at("offers.1.id")}/unload", "").status() == 200
   expect owner.get("/ship/survey?call=cinder_quay").status() == 200
+  expect trial(owner, `{"fuel_tons":330}`).status() == 200
   Customer { people: [owner], leavers: [(spare, spare.new_request("POST", "/logout", ""))] }
 }
 
@@ -710,7 +761,10 @@ test "nobody else can tell what Ann carries, has unloaded or has earned" with sc
     // Bo handles the loads that she has aboard or has put ashore, and one that she didn't take.
     offers = bo.get("/offers")
     for position in 0..3 {
-      _ = bo.post("/ship/cargo/{offers.text_at("offers.{position}.id")}/unload", "")
+      id = offers.text_at("offers.{position}.id")
+      _ = trial(bo, "\{\"unload\":[\"{id}\"]}")
+      expect trial(bo, "\{\"accept\":[{acceptance(offers, position)}]}").status() == 200
+      _ = bo.post("/ship/cargo/{id}/unload", "")
       expect bo.post("/ship/cargo", acceptance(offers, position)).status() == 201
     }
 

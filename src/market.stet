@@ -1,5 +1,6 @@
 // The loads on offer. They follow from the port and the date, so none is stored until it's
 // accepted.
+import error
 import json { Json }
 import random
 import time
@@ -65,6 +66,10 @@ pub fn offers(port: Port, now: Moment) -> List<Offer> {
   }
 
   found
+}
+
+pub fn no_offer() -> error.Error {
+  error.new(404, "That load isn't on offer to you here today.", code: "no_offer")
 }
 
 // Offers are replaced at midnight UTC.

@@ -1,10 +1,12 @@
 // The game's routes. Each reads a request, and leaves the decisions to the ship.
+import error
 import json { Json }
 import server/http { Anyone, Request, Response, SignedIn }
 import server/verbs { Verbs }
 import ./handbook { Handbook }
 import ./hull { Fuel }
 import ./lading { Ballast, Stowage }
+import ./loading_plan { Acceptance, Plan }
 import ./replies
 import ./ship { ShipName }
 import ./state { database }
@@ -24,6 +26,7 @@ pub fn add_routes(edit router: http.Router<Text>) {
   router.read("GET /ship/unloadings", list_unloadings)
   router.read("GET /ship/survey", forecast)
   router.write("POST /ship/sail", sail)
+  router.read("POST /ship/trial", try_plan)
 }
 
 data NewShip is Json { name: ShipName }
@@ -57,8 +60,6 @@ fn fill_fuel(caller: SignedIn<Text>, request: Request, level: FuelLevel) -> Resp
     state.command(tx, ship => ship.fill_fuel_to(level.tons))
   })
 }
-
-data Acceptance is Json { offer: Text, stowage: Stowage }
 
 fn accept(caller: SignedIn<Text>, request: Request, acceptance: Acceptance) -> Response {
   replies.write(request, caller, 201, (state, tx) => {
@@ -105,4 +106,13 @@ fn sail(caller: SignedIn<Text>, request: Request, order: SailingOrder) -> Respon
   replies.write(request, caller, 200, (state, tx) => {
     state.command(tx, ship => ship.sail(order.calls, tx.now))
   })
+}
+
+fn try_plan(caller: SignedIn<Text>, request: Request, body: http.Body) -> views.TrialView {
+  plan = json.decode_strict<Plan>(body.bytes) catch e {
+    fail e.copy_path_to(error.bad_request(e.reason_as_sentence()))
+  }
+
+  now = Clock.now()
+  database.read(request, state => views.of_trial(state.trial_for(caller, plan, now), now))
 }

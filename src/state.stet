@@ -10,6 +10,7 @@ import server/members
 import server/saved_state { Tx }
 import server/store
 import ./lading { Stowage, has_each_once }
+import ./loading_plan { Plan, Trial }
 import ./market { Offer }
 import ./ship { Ship, ShipName, Unloading }
 import ./survey
@@ -194,6 +195,10 @@ fn State.open_offers(self, player: Str, now: Moment) -> List<Offer> {
     .filter(offer => not ship.lading.carries(offer.id) and not @unloadings.has((player, offer.id)))
 }
 
+pub fn State.trial_for(self, caller: SignedIn<Text>, plan: Plan, now: Moment) -> Trial {
+  plan.try_on(@ship_of(caller), @open_offers(caller.id, now), now)
+}
+
 // The latest come first.
 pub fn State.unloadings_of(
   self,
@@ -234,8 +239,7 @@ pub fn State.accept(edit self, tx: Tx, offer_id: Str, stowage: Stowage) -> Ship 
   }
 
   offers = @open_offers(tx.user_id, tx.now)
-  offer = offers.first_where(it => it.id == offer_id)
-    else fail error.new(404, "That load isn't on offer to you here today.", code: "no_offer")
+  offer = offers.first_where(it => it.id == offer_id) else fail market.no_offer()
   @command(tx, ship => ship.accept(offer, stowage))
 }
 

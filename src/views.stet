@@ -5,6 +5,7 @@ import ./chart { Port }
 import ./hull { CubicMetres, Hold }
 import ./lading { Ballast, Lading, Load, Stowage }
 import ./limits { Limit }
+import ./loading_plan { Trial }
 import ./market { Commodity, Offer }
 import ./ship { Detention, Passage, Ship, Unloading }
 import ./stability { Figures }
@@ -207,4 +208,10 @@ pub data ForecastView is Json { cleared: Bool, legs: List<SurveyView> }
 
 pub fn of_forecast(legs: [Survey]) -> ForecastView {
   ForecastView { cleared: legs.all(leg => leg.is_clear()), legs: legs.map(of_survey) }
+}
+
+pub data TrialView is Json { ship: ShipView }
+
+pub fn of_trial(trial: Trial, now: Moment) -> TrialView {
+  TrialView { ship: of_ship(trial.ship, now) }
 }
