@@ -1,10 +1,12 @@
 // A plan for all of a ship's work in one port, which a player can try before committing to it. It's
 // made of the orders that she takes one at a time, so it has no rules of its own for that work.
 import json { Json }
+import ./chart
 import ./hull { Fuel }
-import ./lading { Ballast, Stowage }
+import ./lading { Ballast, Load, Stowage }
 import ./market { Offer }
 import ./ship { Ship, Unloading }
+import ./survey { Route, Survey }
 
 pub data Acceptance is Json { offer: Text, stowage: Stowage }
 
@@ -15,20 +17,24 @@ pub data Plan is Json {
   accept: List<Acceptance> = [],
   ballast: Ballast? = none,
   fuel_tons: Fuel? = none,
+  calls: Route? = none,
 }
 
 // What a plan would come to. `ship` is as she'd lie once the work in port was done.
-pub data Trial { ship: Ship, records: List<Unloading> }
+// There are `legs` only if the plan has calls.
+pub data Trial { ship: Ship, records: List<Unloading>, fuel_bill: Int, legs: List<Survey>? }
 
 // `offers` are those that are open to her player, before any of this work.
 pub fn Plan.try_on(self, take ship: Ship, offers: [Offer], now: Moment) -> Trial {
   ship.check_in_port()
+  earlier_bills = ship.fuel_bills
   records = unload_all(edit ship, @unload, now)
   if @restow is some(moves) { ship.restow(moves) }
   accept_all(edit ship, @accept, offers)
   if @ballast is some(ballast) { ship.set_ballast(ballast) }
   if @fuel_tons is some(level) { ship.fill_fuel_to(level) }
-  Trial { ship, records }
+  legs = @calls.map(route => ship.preview(route))
+  Trial { fuel_bill: ship.fuel_bills - earlier_bills, ship, records, legs }
 }
 
 fn unload_all(edit ship: Ship, ids: [Text], now: Moment) -> List<Unloading> {
@@ -43,4 +49,19 @@ fn accept_all(edit ship: Ship, acceptances: [Acceptance], offers: [Offer]) {
     if ship.lading.carries(offer.id) { fail market.no_offer() }
     ship.accept(offer, wanted.stowage)
   }
+}
+
+// A voyage as far as she'd get. `undelivered` is the loads that would still be aboard.
+pub data Estimate { hours: Int, fuel_burned: Int, freight: Int, undelivered: List<Load> }
+
+pub fn estimate(cargo: [Load], legs: [Survey]) -> Estimate {
+  var hours = 0, freight = 0, undelivered = copy cargo
+  for leg in legs {
+    if not leg.is_clear() { break }
+    hours += chart.hours_between(leg.from, leg.to)
+    freight += undelivered.filter(it => it.offer.destination == leg.to).sum(it => it.offer.freight)
+    undelivered = undelivered.filter(it => it.offer.destination != leg.to)
+  }
+
+  Estimate { hours, fuel_burned: hull.fuel_per_hour * hours, freight, undelivered }
 }

@@ -683,6 +683,69 @@ test "a part that's left out of a plan changes nothing" with scenarios {
   })
 }
 
+const loads_1_and_14 = `{"offer":"#1","stowage":{"lower_1_port":550,"lower_1_starboard":550,`
+  + `"lower_4_port":550,"lower_4_starboard":550}},`
+  + `{"offer":"#14","stowage":{"lower_2_port":805,"lower_2_starboard":805,`
+  + `"lower_3_port":500,"lower_3_starboard":500}}`
+
+const sound_plan =
+  `{"accept":[` + loads_1_and_14 + `],` + `"fuel_tons":320,"calls":["cinder_quay","old_meridian"]}`
+
+const too_deep_plan = `{"accept":[`
+  + loads_1_and_14
+  + `,`
+  + `{"offer":"#6","stowage":{"upper_2":390}},`
+  + `{"offer":"#11","stowage":{"upper_1":1200,"upper_4":770}}],`
+  + `"calls":["larkmouth","tern_shoals"]}`
+
+test "a trial shows her laden, with her surveys and an estimate, and changes nothing"
+    with scenarios {
+  with_server(() => {
+    ann = captain("ann")
+    before = game_of(ann)
+    tried = trial(ann, sound_plan)
+    expect tried.text_at("ship.status") == "in_port" and tried.int_at("ship.tons_aboard") == 4810
+    figures = ["draught_m", "trim_m", "gm_m"].map(it => tried.json_at("ship.figures.{it}"))
+    expect figures == ["4.44", "1.52", "1.72"] and tried.int_at("ship.balance") == -2000
+    expect tried.json_at("survey.cleared") == "true" and tried.int_at("survey.legs.size") == 2
+    expect tried.json_at("estimate")
+      == `{"hours":107,"fuel_burned_tons":214,"freight":41887,"undelivered":[],"fuel_bill":2000}`
+    expect game_of(ann) == before
+  })
+}
+
+test "an estimate goes only as far as she'd get" with scenarios {
+  with_server(() => {
+    tried = trial(captain("ann"), too_deep_plan)
+    expect [0, 1].map(leg => tried.json_at("survey.legs.{leg}.cleared")) == ["true", "false"]
+    expect tried.json_at("survey.legs.1.conditions.1.figures.draught_aft_m") == "5.33"
+    expect tried.json_at("estimate") == with_ids(
+      `{"hours":49,"fuel_burned_tons":98,"freight":2493,"undelivered":["#1","#14","#11"],"fuel_bill":0}`
+    )
+  })
+}
+
+test "an estimate bills just this plan's fuel, even if she'd get nowhere" with scenarios {
+  with_server(() => {
+    ann = captain_with_loads_2_and_4("ann")
+    expect ann.put("/ship/fuel", `{"tons":310}`).status() == 200
+    tried = trial(ann, `{"ballast":{"aft_peak":400},"fuel_tons":450,"calls":["larkmouth"]}`)
+    expect tried.status() == 200 and tried.int_at("ship.findings.size") > 0
+    expect tried.json_at("estimate") == with_ids(
+      `{"hours":0,"fuel_burned_tons":0,"freight":0,"undelivered":["#2","#4"],"fuel_bill":14000}`
+    )
+  })
+}
+
+test "an estimate pays a load once, though she calls at its port twice" with scenarios {
+  with_server(() => {
+    plan = `{"accept":[{"offer":"#2","stowage":{"upper_2":480}}],`
+      + `"calls":["cinder_quay","saltwick","cinder_quay"]}`
+    expect trial(captain("ann"), plan).json_at("estimate")
+      == `{"hours":147,"fuel_burned_tons":294,"freight":3810,"undelivered":[],"fuel_bill":0}`
+  })
+}
+
 // ## Tests that find every route by themselves
 
 fn set_up_customer(name: Str) -> Customer {

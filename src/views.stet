@@ -5,7 +5,7 @@ import ./chart { Port }
 import ./hull { CubicMetres, Hold }
 import ./lading { Ballast, Lading, Load, Stowage }
 import ./limits { Limit }
-import ./loading_plan { Trial }
+import ./loading_plan { Estimate, Trial }
 import ./market { Commodity, Offer }
 import ./ship { Detention, Passage, Ship, Unloading }
 import ./stability { Figures }
@@ -210,8 +210,32 @@ pub fn of_forecast(legs: [Survey]) -> ForecastView {
   ForecastView { cleared: legs.all(leg => leg.is_clear()), legs: legs.map(of_survey) }
 }
 
-pub data TrialView is Json { ship: ShipView }
+pub data EstimateView is Json {
+  hours: Int,
+  fuel_burned_tons: Int,
+  freight: Int,
+  undelivered: List<Text>,
+  fuel_bill: Int,
+}
+
+fn of_estimate(estimate: Estimate, fuel_bill: Int) -> EstimateView {
+  EstimateView {
+    hours: estimate.hours,
+    fuel_burned_tons: estimate.fuel_burned,
+    freight: estimate.freight,
+    undelivered: estimate.undelivered.map(load => copy load.offer.id),
+    fuel_bill,
+  }
+}
+
+pub data TrialView is Json { ship: ShipView, survey: ForecastView?, estimate: EstimateView? }
 
 pub fn of_trial(trial: Trial, now: Moment) -> TrialView {
-  TrialView { ship: of_ship(trial.ship, now) }
+  TrialView {
+    ship: of_ship(trial.ship, now),
+    survey: trial.legs.map(legs => of_forecast(legs)),
+    estimate: trial.legs.map(legs => {
+      of_estimate(loading_plan.estimate(trial.ship.lading.cargo, legs), trial.fuel_bill)
+    }),
+  }
 }
