@@ -37,6 +37,25 @@ pub fn Plan.try_on(self, take ship: Ship, offers: [Offer], now: Moment) -> Trial
   Trial { fuel_bill: ship.fuel_bills - earlier_bills, ship, records, legs }
 }
 
+// The first leg that she'd be held for. Legs are numbered from 1.
+pub data NotCleared { number: Int, leg: Survey }
+
+// Returns the ship as the plan leaves her, and the records of what came off.
+pub fn Plan.carry_out(
+  self,
+  take ship: Ship,
+  offers: [Offer],
+  now: Moment,
+) -> (Ship, List<Unloading>) {
+  var trial = @try_on(ship, offers, now)
+  if trial.legs is some(legs) and legs.find_where(leg => not leg.is_clear()) is some(at) {
+    fail NotCleared { number: at + 1, leg: legs[at] }
+  }
+
+  if @calls is some(route) { trial.ship.sail(route, now) }
+  (trial.ship, trial.records)
+}
+
 fn unload_all(edit ship: Ship, ids: [Text], now: Moment) -> List<Unloading> {
   var records = List<Unloading>()
   for id in ids { records.push(ship.put_ashore(id, now)) }

@@ -379,6 +379,7 @@ test "a player has 1,000 replies a day kept for retries, and no more" with scena
     (ann, bo) = (captain("ann"), captain("bo"))
     offers = ann.get("/offers")
     accepted = accept_with_key(ann, offers, 0)
+    expect trial(ann.with_header("idempotency-key", "a trial uses none"), `{}`).status() == 200
 
     // The busiest honest day takes about 350: moving each of 152 loads, putting it ashore, and
     // taking every offer at two ports.
@@ -395,13 +396,15 @@ test "a player has 1,000 replies a day kept for retries, and no more" with scena
       over.post("/ship/cargo", acceptance(offers, 1)),
       over.post("/ship/cargo/{offers.text_at("offers.0.id")}/unload", ""),
       over.post("/ship/sail", `{"calls":["cinder_quay"]}`),
+      over.post("/ship/plan", `{"fuel_tons":400}`),
     ] {
       expect reply.status() == 429 and reply.text_at("error") == "too_many"
     }
 
     expect ann.get("/ship").body == accepted.body
 
-    // She can still retry, and give orders without a key. Nobody else is held up.
+    // She can still try a plan, retry, and give orders without a key. Nobody else is held up.
+    expect trial(over, `{"fuel_tons":400}`).status() == 200
     expect ann.put("/ship/fuel", `{"tons":310}`).status() == 200
     expect accept_with_key(ann, offers, 0).body == accepted.body
     expect accept_with_key(bo, offers, 0).status() == 201
@@ -640,6 +643,8 @@ fn with_ids(text: Str) -> Text { text.replace("#", "saltwick-2027-03-01-") }
 
 fn trial(player: TestClient, plan: Str) -> Reply { player.post("/ship/trial", with_ids(plan)) }
 
+fn carry_out(player: TestClient, plan: Str) -> Reply { player.post("/ship/plan", with_ids(plan)) }
+
 // All that a player in port can see of their game.
 fn game_of(player: TestClient) -> List<Text> {
   [player.get("/ship").body, player.get("/offers").body, player.get("/ship/unloadings").body]
@@ -661,15 +666,23 @@ fn captain_with_loads_2_and_4(name: Str) -> TestClient {
 const shuffle = `"restow":{"#2":{"lower_1_starboard":480}},`
   + `"accept":[{"offer":"#12","stowage":{"lower_1_port":290}}]`
 
-test "in a trial, a load may take the room that another has left" with scenarios {
+test "a load may take the room that another has left" with scenarios {
   with_server(() => {
     ann = captain_with_loads_2_and_4("ann")
     before = game_of(ann)
-    tried = trial(ann, "\{\"unload\":[\"#4\"],{shuffle}}")
+    plan = "\{\"unload\":[\"#4\"],{shuffle}}"
+    tried = trial(ann, plan)
     expect tried.status() == 200 and tried.body == "\{\"ship\":{tried.json_at("ship")}}"
     tons = ["accepted", "aboard", "unloaded"].map(it => tried.int_at("ship.tons_{it}"))
     expect tons == [1540, 770, 770]
     expect game_of(ann) == before
+
+    expect carry_out(ann, plan).body == tried.json_at("ship")
+    expect ann.get("/ship").body == tried.json_at("ship")
+    records = ann.get("/ship/unloadings")
+    expect records.int_at("unloadings.size") == 1
+    expect records.text_at("unloadings.0.id") == with_ids("#4")
+    expect records.int_at("unloadings.0.freight_paid") == 0
   })
 }
 
@@ -677,7 +690,9 @@ test "a part that's left out of a plan changes nothing" with scenarios {
   with_server(() => {
     ann = captain_with_loads_2_and_4("ann")
     ballasted = ann.put("/ship/ballast", `{"tanks":{"fore_peak":100}}`)
+    before = game_of(ann)
     expect trial(ann, `{}`).json_at("ship") == ballasted.body
+    expect carry_out(ann, `{}`).body == ballasted.body and game_of(ann) == before
     expect trial(ann, `{"fuel_tons":310}`).json_at("ship.ballast") == `{"fore_peak":100}`
     expect trial(ann, `{"ballast":{}}`).json_at("ship.ballast") == `{}`
   })
@@ -746,6 +761,112 @@ test "an estimate pays a load once, though she calls at its port twice" with sce
   })
 }
 
+// Sends a plan to both routes, which have to refuse it in the same words.
+fn refusal_of(player: TestClient, plan: Str) -> Reply {
+  (tried, refused) = (trial(player, plan), carry_out(player, plan))
+  expect tried.status() == refused.status() and tried.body == refused.body
+  refused
+}
+
+fn fault_in(player: TestClient, plan: Str) -> Text {
+  refused = refusal_of(player, plan)
+  "{refused.status()} {refused.text_at("error")}"
+}
+
+test "a plan is carried out once, and pays what its trial showed" with scenarios {
+  with_server(() => {
+    ann = captain("ann")
+    keyed = ann.with_header("idempotency-key", "a")
+    sailed = carry_out(keyed, sound_plan)
+    expect sailed.status() == 200 and sailed.text_at("status") == "at_sea"
+    expect sailed.text_at("voyage.to") == "cinder_quay"
+    expect carry_out(keyed, sound_plan).body == sailed.body
+    power_loss()
+    start([])
+    expect carry_out(keyed, sound_plan).body == sailed.body
+    expect fault_in(ann, `{}`) == "409 at_sea"
+
+    wait(107h)
+    ship = ann.get("/ship")
+    expect ship.text_at("status") == "in_port" and ship.text_at("port") == "old_meridian"
+    expect ship.int_at("fuel_tons") == 106 and ship.int_at("balance") == 39_887
+    expect ann.get("/ship/unloadings").int_at("unloadings.size") == 2
+  })
+}
+
+test "a plan with a leg that wouldn't be cleared is refused whole" with scenarios {
+  with_server(() => {
+    ann = captain("ann")
+    before = game_of(ann)
+    refused = carry_out(ann, too_deep_plan)
+    expect refused.status() == 409 and refused.text_at("error") == "not_cleared"
+    expect refused.text_at("message")
+      == "Leg 2, from Larkmouth to Tern Shoals, wouldn't be cleared. On reaching Tern Shoals: She "
+        + "draws 5.33 m at her deeper end, and Tern Shoals takes 5.00 m. Level her, or lighten her."
+    expect game_of(ann) == before and ann.get("/offers").int_at("offers.size") == 15
+
+    bo = captain_with_loads_2_and_4("bo")
+    laden = game_of(bo)
+    too_far =
+      `{"unload":["#2","#4"],"fuel_tons":301,"calls":["larkmouth","old_meridian","saltwick"]}`
+    expect carry_out(bo, too_far).text_at("message")
+      == "Leg 3, from Old Meridian to Saltwick, wouldn't be cleared. She needs 93 t more fuel to "
+        + "reach Saltwick."
+    expect game_of(bo) == laden
+  })
+}
+
+test "a plan is refused for its first fault, and none of it is done" with scenarios {
+  with_server(() => {
+    ann = captain_with_loads_2_and_4("ann")
+    before = game_of(ann)
+    whole = "\"unload\":[\"#4\"],{shuffle}"
+    expect fault_in(ann, "\{{shuffle}}") == "409 hold_overfilled"
+    expect fault_in(ann, "\{{whole},\"fuel_tons\":299}") == "409 fuel_not_sold"
+    expect fault_in(ann, "\{{whole},\"fuel_tons\":299,\"ballast\":\{\"aft_peak\":401}}")
+      == "400 tank_overfilled"
+    expect fault_in(ann, "\{{whole},\"calls\":[\"saltwick\"]}") == "400 same_port"
+    expect game_of(ann) == before
+    expect fault_in(sign_up("bo"), `{}`) == "404 no_ship"
+  })
+}
+
+test "a ship that's held stays held until a plan sails her" with scenarios {
+  with_server(() => {
+    ann = captain("ann")
+    expect ann.put("/ship/ballast", `{"tanks":{"aft_peak":400}}`).status() == 200
+    held = ann.post("/ship/sail", `{"calls":["larkmouth"]}`)
+    expect held.text_at("held.survey.conditions.0.findings.0.limit") == "trim"
+
+    wait(1m)
+    fuelled = carry_out(ann, `{"fuel_tons":310}`)
+    expect fuelled.text_at("status") == "held" and fuelled.json_at("held") == held.json_at("held")
+    expect fuelled.json_at("ballast") == `{"aft_peak":400}` and fuelled.int_at("balance") == -1000
+
+    expect carry_out(ann, `{"calls":["larkmouth"]}`).text_at("error") == "not_cleared"
+    expect ann.get("/ship").body == fuelled.body
+
+    cure = `{"ballast":{},"calls":["larkmouth"]}`
+    expect trial(ann, cure).json_at("ship.held") == held.json_at("held")
+    sailed = carry_out(ann, cure)
+    expect sailed.text_at("status") == "at_sea" and sailed.json_at("ballast") == `{}`
+  })
+}
+
+test "a trial reserves neither its offers nor its key" with scenarios {
+  with_server(() => {
+    ann = captain("ann")
+    keyed = ann.with_header("idempotency-key", "a")
+    wait(14h + 59m)  // until 23:59
+    expect trial(keyed, sound_plan).json_at("survey.cleared") == "true"
+    wait(2m)
+    expect fault_in(ann, sound_plan) == "404 no_offer"
+    expect ann.get("/ship").int_at("fuel_bills") == 0
+    expect keyed.put("/ship/fuel", `{"tons":310}`).status() == 200
+    expect trial(keyed, `{"fuel_tons":320}`).int_at("ship.fuel_tons") == 320
+  })
+}
+
 // ## Tests that find every route by themselves
 
 fn set_up_customer(name: Str) -> Customer {
@@ -771,6 +892,7 @@ fn set_up_customer(name: Str) -> Customer {
   expect owner.post("/ship/cargo/{offers.text_at("offers.1.id")}/unload", "").status() == 200
   expect owner.get("/ship/survey?call=cinder_quay").status() == 200
   expect trial(owner, `{"fuel_tons":330}`).status() == 200
+  expect carry_out(owner, `{"fuel_tons":330}`).status() == 200
   Customer { people: [owner], leavers: [(spare, spare.new_request("POST", "/logout", ""))] }
 }
 
@@ -837,6 +959,8 @@ test "nobody else can tell what Ann carries, has unloaded or has earned" with sc
     expect bo.put("/ship/stowage", json.object().object("loads", plan).finish()).status() == 200
     expect bo.put("/ship/ballast", `{"tanks":{"fore_peak":100}}`).status() == 200
     expect bo.put("/ship/fuel", `{"tons":320}`).status() == 200
+    swap = "\{\"unload\":[\"#1\"],\"accept\":[{acceptance(offers, 3)}]}"
+    expect trial(bo, swap).status() == 200 and carry_out(bo, swap).status() == 200
     wait(50h)  // She has been paid at Cinder Quay, and is at sea again.
     worlds.also_get(["/ship/survey?call=cinder_quay&call=saltwick", "/ship/unloadings?limit=1"])
   })

@@ -6,7 +6,8 @@ import server/verbs { Verbs }
 import ./handbook { Handbook }
 import ./hull { Fuel }
 import ./lading { Ballast, Stowage }
-import ./loading_plan { Acceptance, Plan }
+import ./loading_plan { Acceptance, NotCleared, Plan }
+import ./refusals
 import ./replies
 import ./ship { ShipName }
 import ./state { database }
@@ -26,7 +27,10 @@ pub fn add_routes(edit router: http.Router<Text>) {
   router.read("GET /ship/unloadings", list_unloadings)
   router.read("GET /ship/survey", forecast)
   router.write("POST /ship/sail", sail)
-  router.read("POST /ship/trial", try_plan)
+  router.with_errors(refusals.reply, group => {
+    group.read("POST /ship/trial", try_plan)
+    group.write("POST /ship/plan", carry_out)
+  })
 }
 
 data NewShip is Json { name: ShipName }
@@ -108,11 +112,21 @@ fn sail(caller: SignedIn<Text>, request: Request, order: SailingOrder) -> Respon
   })
 }
 
-fn try_plan(caller: SignedIn<Text>, request: Request, body: http.Body) -> views.TrialView {
-  plan = json.decode_strict<Plan>(body.bytes) catch e {
+fn read_plan(body: http.Body) -> Plan {
+  json.decode_strict<Plan>(body.bytes) catch e {
     fail e.copy_path_to(error.bad_request(e.reason_as_sentence()))
   }
+}
 
+fn try_plan(caller: SignedIn<Text>, request: Request, body: http.Body) -> views.TrialView {
+  plan = read_plan(body)
   now = Clock.now()
   database.read(request, state => views.of_trial(state.trial_for(caller, plan, now), now))
+}
+
+fn carry_out(caller: SignedIn<Text>, request: Request, body: http.Body) -> Response {
+  plan = read_plan(body)
+  replies.write(request, caller, 200, (state, tx) => {
+    state.carry_out(tx, plan) catch NotCleared(held) { fail views.of_not_cleared(held) }
+  })
 }

@@ -250,6 +250,14 @@ pub fn State.put_ashore(edit self, tx: Tx, id: Str) -> Ship {
   ship
 }
 
+pub fn State.carry_out(edit self, tx: Tx, plan: Plan) -> Ship {
+  before = @ships.get(tx.user_id) else fail no_ship()
+  (ship, records) = plan.carry_out(before, @open_offers(tx.user_id, tx.now), tx.now)
+  @record(tx.user_id, records)
+  @ships.put(tx.user_id, ship)
+  ship
+}
+
 // Brings each ship into port when she's due, for as long as the server runs.
 pub fn add_arrivals(edit router: http.Router<Text>) {
   database.background(edit router, operator => {

@@ -1,12 +1,14 @@
 // What players are sent. These types are apart from the stored ones, so that either can change.
+import error
 import format
 import json { Json }
 import ./chart { Port }
 import ./hull { CubicMetres, Hold }
 import ./lading { Ballast, Lading, Load, Stowage }
 import ./limits { Limit }
-import ./loading_plan { Estimate, Trial }
+import ./loading_plan { Estimate, NotCleared, Trial }
 import ./market { Commodity, Offer }
+import ./refusals
 import ./ship { Detention, Passage, Ship, Unloading }
 import ./stability { Figures }
 import ./survey { Condition, Stage, Survey }
@@ -238,4 +240,13 @@ pub fn of_trial(trial: Trial, now: Moment) -> TrialView {
       of_estimate(loading_plan.estimate(trial.ship.lading.cargo, legs), trial.fuel_bill)
     }),
   }
+}
+
+pub fn of_not_cleared(held: NotCleared) -> error.Error {
+  NotCleared { number, leg } = held
+  reason = of_survey(leg).reasons[0]
+  refusals.with_message(
+    error.conflict(code: "not_cleared"),
+    "Leg {number}, from {leg.from.title} to {leg.to.title}, wouldn't be cleared. {reason}",
+  )
 }

@@ -1,0 +1,16 @@
+// Refusals whose message has text in it, such as a survey's reason. An error's own message is
+// logged, so it can't hold any.
+import error
+import json
+import server/http { Request, Response }
+
+pub fn with_message(take refusal: error.Error, take message: Text) -> error.Error {
+  error.with_sentence(refusal, `{message}`, [("message", message)])
+}
+
+// Any other refusal is left to the server's usual format, which this one matches.
+pub fn reply(_: Request, refusal: error.Error) -> Response {
+  some((_, [("message", message)])) = refusal.sentence() else fail refusal
+  body = json.object().text("error", refusal.client_code()).text("message", message)
+  http.json(refusal.status, body.finish())
+}
