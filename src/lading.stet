@@ -36,7 +36,7 @@ pub spec fn places_every_ton(stowage: Stowage, offer: Offer) -> Bool {
   Hold.all.sum(hold => Int(stowage.get(hold) else 0)) == offer.tons
 }
 
-fn Load.tons_in(self, hold: Hold) -> Int { @stowage.get(hold) else 0 }
+pub fn Load.tons_in(self, hold: Hold) -> Int { @stowage.get(hold) else 0 }
 
 pub data Lading { fuel: Fuel, ballast: Ballast = Map(), cargo: List<Load> = [] }
 

@@ -2,9 +2,10 @@
 // made of the orders that she takes one at a time, so it has no rules of its own for that work.
 import json { Json }
 import ./chart
-import ./hull { Fuel }
-import ./lading { Ballast, Load, Stowage }
+import ./hull { Fuel, Hold }
+import ./lading { Ballast, Load, Stowage, volume_in }
 import ./market { Offer }
+import ./refusals
 import ./ship { Ship, Unloading }
 import ./survey { Route, Survey }
 
@@ -29,7 +30,12 @@ pub fn Plan.try_on(self, take ship: Ship, offers: [Offer], now: Moment) -> Trial
   ship.check_in_port()
   earlier_bills = ship.fuel_bills
   records = unload_all(edit ship, @unload, now)
-  if @restow is some(moves) { ship.restow(moves) }
+  if @restow is some(moves) {
+    ship.restow(moves) catch e {
+      fail refusals.for_loads(misplaced(ship.lading.cargo, moves), e)
+    }
+  }
+
   accept_all(edit ship, @accept, offers)
   if @ballast is some(ballast) { ship.set_ballast(ballast) }
   if @fuel_tons is some(level) { ship.fill_fuel_to(level) }
@@ -58,16 +64,42 @@ pub fn Plan.carry_out(
 
 fn unload_all(edit ship: Ship, ids: [Text], now: Moment) -> List<Unloading> {
   var records = List<Unloading>()
-  for id in ids { records.push(ship.put_ashore(id, now)) }
+  for id in ids {
+    records.push(ship.put_ashore(id, now) catch e { fail refusals.for_loads([id], e) })
+  }
+
   records
+}
+
+// The loads to blame once these moves have been refused: the first that isn't aboard or isn't all
+// stowed, or else those that they add to the first hold that's overfilled.
+fn misplaced(cargo: [Load], moves: Map<Text, Stowage>) -> List<Text> {
+  var moved = copy cargo
+  for id, stowage in moves {
+    at = cargo.find_where(load => load.offer.id == id) else return [id]
+    moved[at] = Load.stowed(cargo[at].offer, stowage) catch _ { return [id] }
+  }
+
+  hold = Hold.all.first_where(it => volume_in(moved, it) > it.capacity)
+    else panic("nothing else refuses a restow in port")
+  var ids = List<Text>()
+  for at, load in moved {
+    if load.tons_in(hold) > cargo[at].tons_in(hold) { ids.push(load.offer.id) }
+  }
+
+  ids
 }
 
 fn accept_all(edit ship: Ship, acceptances: [Acceptance], offers: [Offer]) {
   for wanted in acceptances {
-    offer = offers.first_where(it => it.id == wanted.offer) else fail market.no_offer()
-    if ship.lading.carries(offer.id) { fail market.no_offer() }
-    ship.accept(offer, wanted.stowage)
+    accept_one(edit ship, wanted, offers) catch e { fail refusals.for_loads([wanted.offer], e) }
   }
+}
+
+fn accept_one(edit ship: Ship, wanted: Acceptance, offers: [Offer]) {
+  offer = offers.first_where(it => it.id == wanted.offer) else fail market.no_offer()
+  if ship.lading.carries(offer.id) { fail market.no_offer() }
+  ship.accept(offer, wanted.stowage)
 }
 
 // A voyage as far as she'd get. `undelivered` is the loads that would still be aboard.

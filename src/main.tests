@@ -683,6 +683,12 @@ test "a load may take the room that another has left" with scenarios {
     expect records.int_at("unloadings.size") == 1
     expect records.text_at("unloadings.0.id") == with_ids("#4")
     expect records.int_at("unloadings.0.freight_paid") == 0
+
+    again = trial(ann, `{"accept":[{"offer":"#4","stowage":{"upper_2":770}}]}`)
+    expect again.status() == 404
+      and again.body == with_ids(
+        `{"error":"no_offer","message":"#4: That load isn't on offer to you here today."}`
+      )
   })
 }
 
@@ -864,6 +870,45 @@ test "a trial reserves neither its offers nor its key" with scenarios {
     expect ann.get("/ship").int_at("fuel_bills") == 0
     expect keyed.put("/ship/fuel", `{"tons":310}`).status() == 200
     expect trial(keyed, `{"fuel_tons":320}`).int_at("ship.fuel_tons") == 320
+  })
+}
+
+test "a refusal names the load that's at fault, and no other" with scenarios {
+  with_server(() => {
+    ann = captain_with_loads_2_and_4("ann")
+    cases: List<(Text, Text)> = [
+      (`{"unload":["#2","#6"]}`, "#6: No such load is aboard."),
+      (`{"unload":["a \"b\"\n{message}"]}`, "a \"b\"\n\{message}: No such load is aboard."),
+      (`{"restow":{"#2":{"upper_1":480},"#6":{"upper_2":390}}}`, "#6: No such load is aboard."),
+      (
+        `{"restow":{"#2":{"lower_1_starboard":480},"#4":{"upper_2":77}}}`,
+        "#4: The load is 770 t, and the plan stows 77 t.",
+      ),
+      (
+        `{"restow":{"#4":{"lower_1_starboard":700,"upper_2":70},"#2":{"lower_1_starboard":480}}}`,
+        "#2: lower_1_starboard has 800.0 m³, and the plan needs 1062.0 m³.",
+      ),
+      (
+        `{"restow":{"#2":{"lower_2_port":480},"#4":{"lower_2_port":770}}}`,
+        "#2, #4: lower_2_port has 800.0 m³, and the plan needs 1125.0 m³.",
+      ),
+      (
+        `{"accept":[{"offer":"#6","stowage":{"upper_2":390}},{"offer":"#12","stowage":{}}]}`,
+        "#12: The load is 290 t, and the plan stows 0 t.",
+      ),
+      (
+        `{"accept":[{"offer":"#12","stowage":{"lower_1_starboard":290}}]}`,
+        "#12: lower_1_starboard has 800.0 m³, and the plan needs 838.0 m³.",
+      ),
+      (
+        `{"accept":[{"offer":"#2","stowage":{"upper_2":480}}]}`,
+        "#2: That load isn't on offer to you here today.",
+      ),
+    ]
+
+    for (plan, message) in cases {
+      expect refusal_of(ann, plan).text_at("message") == with_ids(message)
+    }
   })
 }
 

@@ -1,11 +1,16 @@
-// Refusals whose message has text in it, such as a survey's reason. An error's own message is
-// logged, so it can't hold any.
+// Refusals whose message has text in it, such as a load's ID or a survey's reason. An error's own
+// message is logged, so it can't hold any.
 import error
 import json
 import server/http { Request, Response }
 
 pub fn with_message(take refusal: error.Error, take message: Text) -> error.Error {
   error.with_sentence(refusal, `{message}`, [("message", message)])
+}
+
+pub fn for_loads(ids: [Text], take refusal: error.Error) -> error.Error {
+  message = "{ids.join(", ")}: {refusal.public_message()}"
+  with_message(refusal, message)
 }
 
 // Any other refusal is left to the server's usual format, which this one matches.
