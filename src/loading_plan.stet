@@ -1,5 +1,6 @@
 // A plan for all of a ship's work in one port, which a player can try before committing to it. It's
 // made of the orders that she takes one at a time, so it has no rules of its own for that work.
+import error
 import json { Json }
 import ./chart
 import ./hull { Fuel, Hold }
@@ -12,13 +13,16 @@ import ./survey { Route, Survey }
 pub data Acceptance is Json { offer: Text, stowage: Stowage }
 
 // The parts apply in this order, and one that's left out changes nothing.
-pub data Plan is Json {
+pub data Plan {
   unload: List<Text> = [],
   restow: Map<Text, Stowage>? = none,
   accept: List<Acceptance> = [],
   ballast: Ballast? = none,
   fuel_tons: Fuel? = none,
   calls: Route? = none,
+
+  // The refusal of a part that couldn't be read. The plan then stops short of that part.
+  unreadable: error.Error? = none,
 }
 
 // What a plan would come to. `ship` is as she'd lie once the work in port was done.
@@ -39,6 +43,7 @@ pub fn Plan.try_on(self, take ship: Ship, offers: [Offer], now: Moment) -> Trial
   accept_all(edit ship, @accept, offers)
   if @ballast is some(ballast) { ship.set_ballast(ballast) }
   if @fuel_tons is some(level) { ship.fill_fuel_to(level) }
+  if @unreadable is some(fault) { fail fault }
   legs = @calls.map(route => ship.preview(route))
   Trial { fuel_bill: ship.fuel_bills - earlier_bills, ship, records, legs }
 }

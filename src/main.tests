@@ -774,10 +774,8 @@ fn refusal_of(player: TestClient, plan: Str) -> Reply {
   refused
 }
 
-fn fault_in(player: TestClient, plan: Str) -> Text {
-  refused = refusal_of(player, plan)
-  "{refused.status()} {refused.text_at("error")}"
-}
+fn fault_of(refused: Reply) -> Text { "{refused.status()} {refused.text_at("error")}" }
+fn fault_in(player: TestClient, plan: Str) -> Text { fault_of(refusal_of(player, plan)) }
 
 test "a plan is carried out once, and pays what its trial showed" with scenarios {
   with_server(() => {
@@ -909,6 +907,106 @@ test "a refusal names the load that's at fault, and no other" with scenarios {
     for (plan, message) in cases {
       expect refusal_of(ann, plan).text_at("message") == with_ids(message)
     }
+  })
+}
+
+test "a load that's named twice is refused ahead of any fault of a part" with scenarios {
+  with_server(() => {
+    (ann, shipless) = (captain("ann"), sign_up("bo"))
+    load_2 = with_ids(`{"offer":"#2","stowage":{"upper_2":480}}`)
+    expect ann.post("/ship/cargo", load_2).status() == 201
+    before = game_of(ann)
+    for plan in [
+      `{"unload":["#2"],"restow":{"#2":{"upper_1":480}}}`,
+      `{"unload":["#9","#2","#2"]}`,
+      `{"restow":{"#2":{"upper_1":480},"#2":{"upper_3":480}}}`,
+      `{"unload":["#2"],"accept":[{"offer":"#2","stowage":{"upper_1":480}}]}`,
+      `{"restow":{"#2":{"bilge":-1}},"accept":[7,{"offer":"#2"}],"fuel_tons":451}`,
+    ] {
+      for player in [ann, shipless] {
+        expect fault_in(player, plan) == "400 named_twice"
+        expect trial(player, plan).text_at("message") == with_ids("#2: It's named twice.")
+      }
+    }
+
+    load_12 = `{"offer":"#12","stowage":{"upper_3":290}}`
+    expect fault_in(ann, "\{\"accept\":[{load_12},{load_12}]}") == "400 named_twice"
+    expect game_of(ann) == before
+  })
+}
+
+test "a body that isn't a plan is refused" with scenarios {
+  with_server(() => {
+    ann = captain("ann")
+    expect fault_in(ann, `{"balast":{}}`) == "400 unknown_name"
+    for body in ["", "\{", "[]", "null", `{"fuel_tons":310,"fuel_tons":320}`, `{"unload":"#2"}`] {
+      expect fault_in(ann, body) == "400 bad_request"
+    }
+  })
+}
+
+test "a malformed part is refused in its turn, and names its load" with scenarios {
+  with_server(() => {
+    ann = captain_with_loads_2_and_4("ann")
+    before = game_of(ann)
+    cases: List<(Text, Text)> = [
+      (`{"fuel_tons":451,"unload":["#6"]}`, "404 not_aboard"),
+      (`{"fuel_tons":451,"unload":["#4"]}`, "400 bad_request"),
+      (`{"calls":[],"fuel_tons":299}`, "409 fuel_not_sold"),
+      (`{"fuel_tons":299,"ballast":{"bilge":1}}`, "400 bad_request"),
+      (`{"accept":[{"offer":"#2","stowage":{}},{"offer":"#6"}]}`, "404 no_offer"),
+      (`{"accept":[{"offer":"#6"},{"offer":"#2","stowage":{}}]}`, "400 bad_request"),
+    ]
+
+    for (plan, fault) in cases { expect fault_in(ann, plan) == fault }
+    for plan in [
+      `{"restow":{"#2":{"upper_1":480},"#4":{"bilge":770}}}`,
+      `{"restow":{"#4":{"upper_1":770,"upper_1":770}}}`,
+      `{"accept":[{"offer":"#4","stowage":{"upper_1":-770}}]}`,
+    ] {
+      expect refusal_of(ann, plan).text_at("message").contains(with_ids("#4"))
+    }
+
+    expect game_of(ann) == before
+  })
+}
+
+test "each part is refused as its own order is, also at sea or with no ship" with scenarios {
+  with_server(() => {
+    (in_port, at_sea, shipless) = (captain_with_loads_2_and_4("ann"), captain("bo"), sign_up("cy"))
+    expect at_sea.post("/ship/sail", `{"calls":["larkmouth"]}`).text_at("status") == "at_sea"
+
+    // Each row has a part, the route and the field of its order, and values that are refused.
+    parts: List<(Text, Text, Text, Text, List<Text>)> = [
+      ("restow", "PUT", "/ship/stowage", "loads", [`{"#6":{}}`, `{"#2":{}}`, `{"#2":{"a":1}}`]),
+      ("ballast", "PUT", "/ship/ballast", "tanks", [`{"aft_peak":401}`, `{"aft_peak":-1}`]),
+      ("fuel_tons", "PUT", "/ship/fuel", "tons", ["299", "451", "310.5", `"310"`]),
+      ("calls", "POST", "/ship/sail", "calls", [`["saltwick"]`, `["atlantis"]`]),
+    ]
+
+    for player in [in_port, at_sea, shipless] {
+      for (part, method, path, field, values) in parts {
+        for value in values + ["null", "[]"] {
+          order = player.call(method, path, with_ids("\{\"{field}\":{value}}"))
+          expect fault_in(player, "\{\"{part}\":{value}}") == fault_of(order)
+        }
+      }
+
+      for load in [
+        `{"offer":"#2","stowage":{}}`,
+        `{"offer":"#6"}`,
+        `{"offer":"#6","tons":1}`,
+        "7",
+      ] {
+        order = player.post("/ship/cargo", with_ids(load))
+        expect fault_in(player, "\{\"accept\":[{load}]}") == fault_of(order)
+      }
+
+      order = player.post(with_ids("/ship/cargo/#6/unload"), "")
+      expect fault_in(player, `{"unload":["#6"]}`) == fault_of(order)
+    }
+
+    expect fault_in(at_sea, `{"ballast":{},"fuel_tons":451}`) == "409 at_sea"
   })
 }
 

@@ -1,12 +1,12 @@
 // The game's routes. Each reads a request, and leaves the decisions to the ship.
-import error
 import json { Json }
 import server/http { Anyone, Request, Response, SignedIn }
 import server/verbs { Verbs }
 import ./handbook { Handbook }
 import ./hull { Fuel }
 import ./lading { Ballast, Stowage }
-import ./loading_plan { Acceptance, NotCleared, Plan }
+import ./loading_plan { Acceptance, NotCleared }
+import ./plan_reader
 import ./refusals
 import ./replies
 import ./ship { ShipName }
@@ -112,20 +112,14 @@ fn sail(caller: SignedIn<Text>, request: Request, order: SailingOrder) -> Respon
   })
 }
 
-fn read_plan(body: http.Body) -> Plan {
-  json.decode_strict<Plan>(body.bytes) catch e {
-    fail e.copy_path_to(error.bad_request(e.reason_as_sentence()))
-  }
-}
-
 fn try_plan(caller: SignedIn<Text>, request: Request, body: http.Body) -> views.TrialView {
-  plan = read_plan(body)
+  plan = plan_reader.read(body.bytes)
   now = Clock.now()
   database.read(request, state => views.of_trial(state.trial_for(caller, plan, now), now))
 }
 
 fn carry_out(caller: SignedIn<Text>, request: Request, body: http.Body) -> Response {
-  plan = read_plan(body)
+  plan = plan_reader.read(body.bytes)
   replies.write(request, caller, 200, (state, tx) => {
     state.carry_out(tx, plan) catch NotCleared(held) { fail views.of_not_cleared(held) }
   })
