@@ -1010,6 +1010,51 @@ test "each part is refused as its own order is, also at sea or with no ship" wit
   })
 }
 
+const whole_plan = `{"unload":["#4"],`
+  + shuffle
+  + `,"ballast":{"bottom_1_port":190},"fuel_tons":310,"calls":["larkmouth"]}`
+
+test "whatever fails, a plan is carried out whole or not at all" with scenarios {
+  with_server(() => {
+    ann = captain_with_loads_2_and_4("ann")
+    (before, tried) = (game_of(ann), trial(ann, whole_plan))
+    keyed = ann.with_header("idempotency-key", "a")
+    reply = simulate(() => carry_out(keyed, whole_plan))
+    if ann.get("/ship").text_at("status") != "at_sea" {
+      expect reply.end is not :status(200) and game_of(ann) == before
+    }
+
+    expect carry_out(keyed, whole_plan).status() == 200
+    ship = ann.get("/ship")
+    for field in ["cargo", "ballast", "figures", "fuel_bills", "tons_unloaded"] {
+      expect ship.json_at(field) == tried.json_at("ship.{field}")
+    }
+
+    expect ann.get("/ship/unloadings").int_at("unloadings.size") == 1
+  })
+}
+
+test "of two plans that race, one is carried out, and a trial sees all of it or none"
+    with scenarios {
+  with_server(() => {
+    ann = captain_with_loads_2_and_4("ann")
+    before = ann.get("/ship").body
+    replies = simulate(only: [], () => {
+      tasks.map_index(3, i => match i {
+        0 => carry_out(ann, "\{\"unload\":[\"#4\"],{shuffle}}")
+        1 => carry_out(ann, `{"unload":["#4","#2"],"fuel_tons":400}`)
+        else => trial(ann, `{}`)
+      })
+    })
+
+    (winner, loser) = if replies[0].status() == 200 { (0, 1) } else { (1, 0) }
+    expect fault_of(replies[loser]) == "404 not_aboard"
+    expect ann.get("/ship").body == replies[winner].body
+    expect ann.get("/ship/unloadings").int_at("unloadings.size") == [1, 2][winner]
+    expect [before, replies[winner].body].has(replies[2].json_at("ship"))
+  })
+}
+
 // ## Tests that find every route by themselves
 
 fn set_up_customer(name: Str) -> Customer {
