@@ -4,7 +4,7 @@ import error
 import json { Json }
 import ./chart
 import ./hull { Fuel, Hold }
-import ./lading { Ballast, Load, Stowage, volume_in }
+import ./lading { Ballast, Load, Stowage, has_each_once, volume_in }
 import ./market { Offer }
 import ./refusals
 import ./ship { Ship, Unloading }
@@ -31,6 +31,22 @@ pub data Trial { ship: Ship, records: List<Unloading>, fuel_bill: Int, legs: Lis
 
 // `offers` are those that are open to her player, before any of this work.
 pub fn Plan.try_on(self, take ship: Ship, offers: [Offer], now: Moment) -> Trial {
+  claim if succeeds {
+    keeps_the_books(result.ship, old ship, offers, result.records)
+  }
+
+  // She's still in port or held, with the ballast and fuel that were asked for, at the port's
+  // price.
+  claim if succeeds {
+    identical(result.ship.status, (old ship).status)
+      and result.ship.status is not :at_sea(_)
+      and identical(result.ship.lading.ballast, @ballast else (old ship).lading.ballast)
+      and result.ship.lading.fuel == (@fuel_tons else (old ship).lading.fuel)
+      and result.fuel_bill
+        == (result.ship.lading.fuel - (old ship).lading.fuel) * result.ship.port.fuel_price
+      and result.ship.fuel_bills == (old ship).fuel_bills + result.fuel_bill
+  }
+
   ship.check_in_port()
   earlier_bills = ship.fuel_bills
   records = unload_all(edit ship, @unload, now)
@@ -58,6 +74,8 @@ pub fn Plan.carry_out(
   offers: [Offer],
   now: Moment,
 ) -> (Ship, List<Unloading>) {
+  claim if succeeds { keeps_the_books(result.0, old ship, offers, result.1) }
+
   var trial = @try_on(ship, offers, now)
   if trial.legs is some(legs) and legs.find_where(leg => not leg.is_clear()) is some(at) {
     fail NotCleared { number: at + 1, leg: legs[at] }
@@ -67,9 +85,49 @@ pub fn Plan.carry_out(
   (trial.ship, trial.records)
 }
 
+// The store's rules rest on this. What has come off has its record, and what's new was on offer.
+spec fn keeps_the_books(now: Ship, was: Ship, offers: [Offer], records: [Unloading]) -> Bool {
+  (before, after) = (was.lading.cargo, now.lading.cargo)
+  now.port == was.port
+    and now.freight_earned == was.freight_earned
+    and now.tons_unloaded == was.tons_unloaded + records.sum(it => it.tons())
+    and (every record in records { record.port == was.port and has_load(before, record.offer) })
+    and (every load in before {
+      has_load(after, load.offer) or any record in records { record.offer.id == load.offer.id }
+    })
+    and (every load in after { has_load(before, load.offer) or offers.has(load.offer) })
+    and (if every load in before { load.offer.destination != was.port } {
+      records.sum(it => it.freight_paid()) == 0
+    })
+    and if has_each_once(before) {
+      has_each_once(after) and every record in records {
+        every load in after { load.offer.id != record.offer.id or offers.has(load.offer) }
+      }
+    }
+}
+
+spec fn has_load(cargo: [Load], offer: Offer) -> Bool {
+  any load in cargo { load.offer == offer }
+}
+
+spec fn differs_only_in_cargo(now: Ship, was: Ship) -> Bool {
+  now.port == was.port
+    and identical(now.status, was.status)
+    and identical(now.lading.ballast, was.lading.ballast)
+    and now.lading.fuel == was.lading.fuel
+    and now.freight_earned == was.freight_earned
+    and now.fuel_bills == was.fuel_bills
+}
+
 fn unload_all(edit ship: Ship, ids: [Text], now: Moment) -> List<Unloading> {
+  claim differs_only_in_cargo(ship, old ship)
+  claim if succeeds { keeps_the_books(ship, old ship, [], result) }
+
   var records = List<Unloading>()
   for id in ids {
+    invariant differs_only_in_cargo(ship, old ship)
+    invariant keeps_the_books(ship, old ship, [], records)
+
     records.push(ship.put_ashore(id, now) catch e { fail refusals.for_loads([id], e) })
   }
 
@@ -96,7 +154,13 @@ fn misplaced(cargo: [Load], moves: Map<Text, Stowage>) -> List<Text> {
 }
 
 fn accept_all(edit ship: Ship, acceptances: [Acceptance], offers: [Offer]) {
+  claim differs_only_in_cargo(ship, old ship)
+  claim if succeeds { keeps_the_books(ship, old ship, offers, []) }
+
   for wanted in acceptances {
+    invariant differs_only_in_cargo(ship, old ship)
+    invariant keeps_the_books(ship, old ship, offers, [])
+
     accept_one(edit ship, wanted, offers) catch e { fail refusals.for_loads([wanted.offer], e) }
   }
 }
