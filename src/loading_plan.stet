@@ -47,6 +47,9 @@ pub fn Plan.try_on(self, take ship: Ship, offers: [Offer], now: Moment) -> Trial
       and result.ship.fuel_bills == (old ship).fuel_bills + result.fuel_bill
   }
 
+  // Its surveys are those that she'd then be given for these calls.
+  claim if succeeds and @calls is some(route) { result.legs == result.ship.preview(route) }
+
   ship.check_in_port()
   earlier_bills = ship.fuel_bills
   records = unload_all(edit ship, @unload, now)
@@ -75,6 +78,12 @@ pub fn Plan.carry_out(
   now: Moment,
 ) -> (Ship, List<Unloading>) {
   claim if succeeds { keeps_the_books(result.0, old ship, offers, result.1) }
+
+  // With calls she sails, and what she then carries would be cleared for every leg.
+  claim if succeeds and @calls is some(route) {
+    result.0.status is :at_sea(_)
+      and survey.forecast(result.0.lading, result.0.port, route).all(leg => leg.is_clear())
+  }
 
   var trial = @try_on(ship, offers, now)
   if trial.legs is some(legs) and legs.find_where(leg => not leg.is_clear()) is some(at) {
@@ -175,8 +184,17 @@ fn accept_one(edit ship: Ship, wanted: Acceptance, offers: [Offer]) {
 pub data Estimate { hours: Int, fuel_burned: Int, freight: Int, undelivered: List<Load> }
 
 pub fn estimate(cargo: [Load], legs: [Survey]) -> Estimate {
+  spec sailed = legs[..legs.find_where(leg => not leg.is_clear()) else legs.size]
+  claim result.hours == hours_over(sailed) and result.fuel_burned == 2 * result.hours
+  claim result.freight == freight_over(cargo, sailed)
+  claim identical(result.undelivered, cargo_after(cargo, sailed))
+
   var hours = 0, freight = 0, undelivered = copy cargo
-  for leg in legs {
+  for done, leg in legs {
+    invariant every at in 0..done { legs[at].is_clear() }
+    invariant hours == hours_over(legs[..done]) and freight == freight_over(cargo, legs[..done])
+    invariant identical(undelivered, cargo_after(cargo, legs[..done]))
+
     if not leg.is_clear() { break }
     hours += chart.hours_between(leg.from, leg.to)
     freight += undelivered.filter(it => it.offer.destination == leg.to).sum(it => it.offer.freight)
@@ -184,4 +202,23 @@ pub fn estimate(cargo: [Load], legs: [Survey]) -> Estimate {
   }
 
   Estimate { hours, fuel_burned: hull.fuel_per_hour * hours, freight, undelivered }
+}
+
+// src/preview.stet proves that these are what she gets by sailing those legs.
+
+pub spec fn hours_over(legs: [Survey]) -> Int {
+  legs.sum(leg => chart.hours_between(leg.from, leg.to))
+}
+
+pub spec fn cargo_after(cargo: [Load], legs: [Survey]) -> [Load] {
+  last = legs.last() else return cargo
+  cargo_after(cargo, legs[..legs.size - 1]).filter(load => load.offer.destination != last.to)
+}
+
+pub spec fn freight_over(cargo: [Load], legs: [Survey]) -> Int {
+  last = legs.last() else return 0
+  earlier = legs[..legs.size - 1]
+  freight_over(cargo, earlier)
+    + cargo_after(cargo, earlier)
+      .sum(load => if load.offer.destination == last.to { load.offer.freight } else { 0 })
 }

@@ -1,7 +1,9 @@
-// Proves that a voyage goes just as its preview said. Nothing calls this code: main imports it so
-// that it's proved.
+// Proves that a voyage goes just as its preview and its estimate said. Nothing calls this code:
+// main imports it so that it's proved.
+import ./loading_plan { cargo_after, freight_over, hours_over }
 import ./ship { Ship }
 import ./survey { Route, Survey, aboard_after, port_after }
+import ./chart
 
 // Previews a route, and then sails it to its end, as the routes and the job of arrivals do.
 pub fn voyage_follows_preview(edit ship: Ship, route: Route, now: Moment) -> Bool fails nothing {
@@ -47,4 +49,46 @@ pub fn voyage_follows_preview(edit ship: Ship, route: Route, now: Moment) -> Boo
   }
 
   ship.status is :in_port and legs.size == route.size
+}
+
+// Sails a route as far as she gets. It takes the estimate's hours and fuel, pays its freight, and
+// leaves its undelivered loads aboard.
+pub fn voyage_follows_estimate(edit ship: Ship, route: Route, now: Moment) -> Bool fails nothing {
+  claim result
+
+  (aboard, from, earned, bills) =
+    (copy ship.lading, ship.port, ship.freight_earned, ship.fuel_bills)
+  legs = ship.preview(route) catch _ { return true }
+  estimate = loading_plan.estimate(aboard.cargo, legs)
+
+  ship.sail(route, now) catch _ { return false }
+  var done = 0, hours = 0
+  while ship.status is :at_sea(passage) {
+    invariant 0 <= done <= legs.size and ship.port == port_after(from, route, done)
+    invariant every at in 0..done { legs[at].is_clear() }
+    invariant identical(ship.lading, aboard_after(aboard, from, route, done))
+    invariant identical(ship.lading.cargo, cargo_after(aboard.cargo, legs[..done]))
+    invariant ship.lading.fuel == aboard.fuel - 2 * hours_over(legs[..done])
+    invariant ship.freight_earned == earned + freight_over(aboard.cargo, legs[..done])
+    invariant ship.fuel_bills == bills
+    invariant hours == hours_over(legs[..done])
+    invariant match ship.status {
+      :at_sea(next) => done < legs.size
+        and legs[done].is_clear()
+        and next.to == route[done]
+        and next.onward == route[done + 1..]
+      :held(_) => done < legs.size and not legs[done].is_clear()
+      :in_port => done == legs.size
+    }
+
+    hours += chart.hours_between(ship.port, passage.to)
+    _ = ship.arrive()
+    done += 1
+  }
+
+  hours == estimate.hours
+    and ship.lading.fuel == aboard.fuel - estimate.fuel_burned
+    and ship.freight_earned == earned + estimate.freight
+    and ship.lading.cargo == estimate.undelivered
+    and ship.fuel_bills == bills
 }

@@ -1,5 +1,5 @@
 // Proves that another player's ship, records and kept replies make no difference to the ship, the
-// offers and the kept reply that a player is shown. Nothing calls this code.
+// offers, the trial and the kept reply that a player is shown. Nothing calls this code.
 part of state
 
 type Outcome<T> = replied(T) | refused(error.Error)
@@ -14,6 +14,7 @@ pub fn others_are_hidden(
   edit state: State,
   caller: SignedIn<Text>,
   now: Moment,
+  plan: Plan,
   other: Text,
   others_ship: Ship?,
   id: Text,
@@ -27,6 +28,7 @@ pub fn others_are_hidden(
   if other == caller.id { return proof_only(true) }
   ship_before = outcome(() => state.ship_of(caller))
   offers_before = outcome(() => state.offers_for(caller, now))
+  trial_before = outcome(() => state.trial_for(caller, plan, now))
   reply_before = state.reply_for(caller, key)
 
   match others_ship {
@@ -46,10 +48,12 @@ pub fn others_are_hidden(
 
   ship_after = outcome(() => state.ship_of(caller))
   offers_after = outcome(() => state.offers_for(caller, now))
+  trial_after = outcome(() => state.trial_for(caller, plan, now))
   reply_after = state.reply_for(caller, key)
   proof_only(
     identical(ship_before, ship_after)
       and identical(offers_before, offers_after)
+      and identical(trial_before, trial_after)
       and reply_before == reply_after
   )
 }

@@ -1,6 +1,6 @@
 // The stored data, and the rules that every change to it follows. The tables are private, so a
 // route reaches only the rows of the player who called it.
-part privacy
+part privacy, trial_holds
 
 import error
 import sha256

@@ -149,11 +149,22 @@ pub fn forecast(aboard: Lading, from: Port, route: Route) -> List<Survey> {
     }
   }
 
+  claim if succeeds {
+    every at, leg in result {
+      leg.from == port_after(from, route, at) and leg.to == route[at]
+    }
+  }
+
+  claim if succeeds and result.all(leg => leg.is_clear()) { result.size == route.size }
+
   check_route(from, route)
   var surveys = List<Survey>(), left_aboard = aboard, port = from
   for done, next in route {
     invariant surveys.size == done and port == port_after(from, route, done)
     invariant identical(left_aboard, aboard_after(aboard, from, route, done))
+    invariant every at, leg in surveys {
+      leg.from == port_after(from, route, at) and leg.to == route[at]
+    }
 
     leg = of_leg(left_aboard, port, next)
     surveys.push(leg)
