@@ -277,16 +277,20 @@ test "in any game, she's safe at every hour and port, and the books balance" (
   }
 }
 
-test "the most loads that she can hold are all accounted for" {
-  var full = Ship("Plimsoll"), state = State {}
+fn with_most_loads() -> Ship {
+  var full = Ship("Plimsoll")
   lower_holds = Hold.all.filter(hold => hold.across_m != 0)
   for number in 0..152 {
     hold = if number < 80 { lower_holds[number % 8] } else { Hold.all[3 * (number % 4)] }
     full.accept(Offer { ..load_for(:cinder_quay, 200), id: "{number}" }, stow([(hold, 200)]))
   }
 
+  full
+}
+
+test "the most loads that she can hold are all accounted for" {
   // Every hold is full, and she's far too deep. She sails once all but 32 loads are ashore.
-  state.ships.put("ann", full)
+  var state = with_anns(with_most_loads())
   change(
     edit state,
     Moment.epoch(),
@@ -410,4 +414,18 @@ test "a plan that sails does what its orders would" {
   }
 
   check_against_orders(draft, Moment.epoch())
+}
+
+test "one plan can handle the most loads that she can hold" {
+  var state = with_anns(with_most_loads()), checked = anns_tx()
+  before = copy state
+  plan = Plan {
+    unload: List.filled_by(120, number => "{32 + number}"),
+    restow: Map.of_pairs(List.filled_by(32, number => ("{number}", evenly(200)))),
+    calls: Route([:cinder_quay]),
+  }
+
+  expect state.carry_out(anns_tx(), plan).status is :at_sea(_)
+  saved_state.run_rules(before, state, edit checked)
+  expect checked.broken_rule is none and state.unloadings.size() == 120
 }

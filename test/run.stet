@@ -1,5 +1,4 @@
 // Checks the built server, on real sockets and files.
-import error
 import exec
 import json { Json }
 import settings
@@ -26,6 +25,12 @@ fn spread(tons: Int) -> Map<Text, Int> {
   stowage
 }
 
+fn status_of(api: web.Client, route: Url, body: Text) -> Int {
+  sent = api.send(route, web.Request { method: "POST", body: :bytes("application/json", body) })
+  :response(response) = sent else panic("{route} got no reply: {sent.describe()}")
+  response.status
+}
+
 // Accepts each of the day's offers and puts it ashore again, and returns their tons.
 fn handle_every_offer(api: web.Client) -> Int {
   var tons = 0
@@ -33,10 +38,7 @@ fn handle_every_offer(api: web.Client) -> Int {
     acceptance = Acceptance { offer: offer.id, stowage: spread(offer.tons) }
 
     // An offer lapses if midnight passes during the run.
-    _ = api.post_json<Ship>(
-      "/ship/cargo",
-      json.encode(acceptance),
-    ) catch error.Error { status: 404, .. } {
+    if status_of(api, "/ship/cargo", json.encode(acceptance)) != 201 {
       if api.get_json<Offers>("/offers").offers.has(offer) { panic("an open offer was refused") }
       continue
     }
@@ -48,6 +50,24 @@ fn handle_every_offer(api: web.Client) -> Int {
   tons
 }
 
+// Each of these nearly fills the largest body, and has to be read to its end before it's refused.
+fn send_largest_plans(api: web.Client) {
+  (unloads, moves) = (items(32_000, id => id), items(23_000, id => "{id}:\{}"))
+  acceptances = items(8_700, id => "\{\"offer\":{id},\"stowage\":\{}}")
+  plans = ["\{\"unload\":[{unloads}]}", "\{\"restow\":\{{moves}}}", "\{\"accept\":[{acceptances}]}"]
+  routes: List<Url> = ["/ship/trial", "/ship/plan"]
+  for plan in plans {
+    for route in routes {
+      if status_of(api, route, plan) != 404 { panic("loads that don't exist weren't refused") }
+    }
+  }
+}
+
+// The items of a JSON list or object, each made from a different quoted ID.
+fn items(count: Int, item: fn(Text) -> Text) -> Text {
+  List.filled_by(count, number => item("\"{number}\"")).join(",")
+}
+
 fn main() {
   url = settings.url("URL") else panic("URL isn't set")
   var api = web.Client { site: web.site(url) }, server = start()
@@ -56,6 +76,7 @@ fn main() {
   api.auth = web.bearer_from_secret(copy token, url)
   _ = api.post_json<Ship>("/ship", `{"name":"Plimsoll"}`)
 
+  send_largest_plans(api)
   tons = handle_every_offer(api)
   longest_route =
     List.filled_by(20, leg => if leg % 2 == 0 { Text("cinder_quay") } else { Text("saltwick") })
