@@ -47,6 +47,11 @@ pub fn Plan.try_on(self, take ship: Ship, offers: [Offer], now: Moment) -> Trial
       and result.ship.fuel_bills == (old ship).fuel_bills + result.fuel_bill
   }
 
+  // Just the loads in `unload` are landed, and those in `accept` come last, stowed as it says.
+  claim if succeeds {
+    are_records_of(result.records, @unload) and ends_with(result.ship.lading.cargo, @accept)
+  }
+
   // Its surveys are those that she'd then be given for these calls.
   claim if succeeds and @calls is some(route) { result.legs == result.ship.preview(route) }
 
@@ -119,6 +124,18 @@ spec fn has_load(cargo: [Load], offer: Offer) -> Bool {
   any load in cargo { load.offer == offer }
 }
 
+spec fn are_records_of(records: [Unloading], ids: [Text]) -> Bool {
+  records.size == ids.size and every at, id in ids { records[at].offer.id == id }
+}
+
+spec fn ends_with(cargo: [Load], acceptances: [Acceptance]) -> Bool {
+  first = cargo.size - acceptances.size
+  first >= 0 and every at, wanted in acceptances {
+    cargo[first + at].offer.id == wanted.offer
+      and identical(cargo[first + at].stowage, wanted.stowage)
+  }
+}
+
 spec fn differs_only_in_cargo(now: Ship, was: Ship) -> Bool {
   now.port == was.port
     and identical(now.status, was.status)
@@ -130,10 +147,13 @@ spec fn differs_only_in_cargo(now: Ship, was: Ship) -> Bool {
 
 fn unload_all(edit ship: Ship, ids: [Text], now: Moment) -> List<Unloading> {
   claim differs_only_in_cargo(ship, old ship)
-  claim if succeeds { keeps_the_books(ship, old ship, [], result) }
+  claim if succeeds {
+    keeps_the_books(ship, old ship, [], result) and are_records_of(result, ids)
+  }
 
   var records = List<Unloading>()
-  for id in ids {
+  for done, id in ids {
+    invariant are_records_of(records, ids[..done])
     invariant differs_only_in_cargo(ship, old ship)
     invariant keeps_the_books(ship, old ship, [], records)
 
@@ -165,8 +185,10 @@ fn misplaced(cargo: [Load], moves: Map<Text, Stowage>) -> List<Text> {
 fn accept_all(edit ship: Ship, acceptances: [Acceptance], offers: [Offer]) {
   claim differs_only_in_cargo(ship, old ship)
   claim if succeeds { keeps_the_books(ship, old ship, offers, []) }
+  claim if succeeds { ends_with(ship.lading.cargo, acceptances) }
 
-  for wanted in acceptances {
+  for done, wanted in acceptances {
+    invariant ends_with(ship.lading.cargo, acceptances[..done])
     invariant differs_only_in_cargo(ship, old ship)
     invariant keeps_the_books(ship, old ship, offers, [])
 

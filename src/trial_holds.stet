@@ -47,3 +47,20 @@ pub fn plan_follows_trial(
       and has_recorded(state, old state, caller.id, trial.records)
   )
 }
+
+// A load that a plan adds comes aboard on the terms of an offer at her port today.
+pub fn new_loads_were_on_offer(
+  state: State,
+  caller: SignedIn<Text>,
+  plan: Plan,
+  now: Moment,
+) -> Bool fails nothing {
+  claim result
+
+  ship = state.ship_of(caller) catch _ { return true }
+  trial = state.trial_for(caller, plan, now) catch _ { return true }
+  offers = market.offers(ship.port, now)
+  trial.ship.lading.cargo.all(load => {
+    offers.has(load.offer) or ship.lading.cargo.any(kept => kept.offer == load.offer)
+  })
+}
