@@ -24,14 +24,16 @@ One address can make 600 accounts an hour. The log, on standard error, also grow
 
 The disk's caches and indexes level off at about half of the memory limit, however many keys there
 are, and the log may then warn that half of memory is used. Writes get 507 from three quarters, so
-allow four times what the accounts, ships and records take. They also get 507 if the disk is full.
+allow four times what the accounts, ships and records take. They also get 507 if the disk is full,
+and nothing limits the keys of all accounts together, so give it enough. A flood of 400 accounts
+takes about 1 GB.
 
 A game from a build that kept its keys in memory opens as it is. That build can't open it again, so
 copy `DATA` first if you may want to go back.
 
 ## A first voyage
 
-This takes the day's smallest load, asks for a survey, and sails. It needs curl and jq.
+This makes a plan for the day's smallest load, tries it, and carries it out. It needs curl and jq.
 
     url=127.0.0.1:8080
     token=$(curl -s $url/join --json '{"name": "ann", "password": "a long password"}' | jq -r .token)
@@ -39,10 +41,9 @@ This takes the day's smallest load, asks for a survey, and sails. It needs curl 
 
     api /ship --json '{"name": "Plimsoll"}' | jq .figures
     load=$(api /offers | jq '.offers | min_by(.volume_m3)')
-    port=$(echo "$load" | jq -r .destination)
-    api /ship/cargo --json "$(echo "$load" | jq '{offer: .id, stowage: {upper_2: .tons}}')" | jq .figures
-    api "/ship/survey?call=$port" | jq '.cleared, .legs[].reasons'
-    api /ship/sail --json "{\"calls\": [\"$port\"]}" | jq '.status, .voyage'
+    plan=$(echo "$load" | jq '{accept: [{offer: .id, stowage: {upper_2: .tons}}], calls: [.destination]}')
+    api /ship/trial --json "$plan" | jq '.ship.figures, .survey.cleared, .survey.legs[].reasons, .estimate'
+    api /ship/plan --json "$plan" | jq '.status, .voyage'
 
 That will hardly pay for the fuel. The money is in filling her for several ports at once.
 
@@ -86,11 +87,38 @@ that port's cargo is off. She sails only if she has the fuel, and all three are 
 | `PUT /ship/fuel` | `{"tons"}` | Buys fuel up to that level, at most 450 t. She burns 2 t an hour |
 | `GET /ship/survey?call=PORT&call=PORT` | | Surveys a route without sailing, as far as she'd get |
 | `POST /ship/sail` | `{"calls": [PORT]}` | Sails to up to 20 ports in turn, until a survey holds her. Full tanks last four legs at most |
+| `POST /ship/trial` | A plan | Shows what the plan would come to, and changes nothing |
+| `POST /ship/plan` | A plan | Carries it out, whole or not at all |
 | `GET /ship/unloadings?limit=50&from=NEXT` | | Every load that has come off, and what it paid |
 
 A refusal is `{"error": code, "message": text}`. Send an `idempotency-key` header to retry a write.
 For a day, a retry of an order gets the first reply and changes nothing. You can use 1,000 keys a
 day. After that a new key gets 429, and writes without one still work.
+
+## Loading plans
+
+    {"unload": [ID],
+     "restow": {ID: {HOLD: tons}},
+     "accept": [{"offer": ID, "stowage": {HOLD: tons}}],
+     "ballast": {TANK: tons},
+     "fuel_tons": N,
+     "calls": [PORT]}
+
+The parts apply in that order, each under the rules of its own route. One that's left out changes
+nothing, and `"ballast": {}` empties every tank.
+
+A trial gives the `ship` as she'd lie once the work in port was done. With `calls`, it also gives
+her `survey` for them, and an `estimate` of the legs that are cleared: their `hours`,
+`fuel_burned_tons` and `freight`, and the loads left `undelivered`. Its `fuel_bill` is for all the
+fuel that the plan buys. A trial reserves no offer, and ignores a retry key.
+
+Carried out without `calls`, a plan may leave her outside the limits, and a ship that's held stays
+held. With `calls` she also sails, but only if every leg would be cleared. Otherwise it gets 409
+`not_cleared`, with the leg and its first reason, and nothing is done.
+
+Apart from that, both routes refuse a plan in the same words. A load that's named twice gets 400
+`named_twice`. Otherwise the first part that's at fault gets the status and code that its own route
+would give, and the message has the ID of a load that's to blame.
 
 ## What's proved, checked and tested
 
@@ -114,11 +142,26 @@ day. After that a new key gets 429, and writes without one still work.
 - No order changes her at sea, where only her fuel goes down. On arrival just that port's loads come
   off, and her earnings rise by their freight. Nothing else changes her earnings.
 - The tons accepted equal the tons aboard plus the tons unloaded.
-- In port, she takes a load or restows her cargo exactly when the plan places every ton and the holds
-  have the room. Each load goes where the plan says, and the others stay where they are.
+- In port, she takes a load or restows her cargo exactly when the order places every ton and the
+  holds have the room. Each load goes where the order says, and the others stay where they are.
 - A load comes aboard on the terms of today's offer at her port. Any load can be put ashore in port.
 - In port, she takes any ballast that her tanks can hold, and any more fuel, at the port's price.
   Only buying fuel changes her bills, and only buying or burning it changes her fuel.
+
+**Proved, of plans:**
+- Carried out at the moment of its trial, a plan saves just the trial's ship and records. With
+  calls, that ship has sailed, and every leg of the trial's survey is clear.
+- It's refused only with its trial's own refusal, or for the leg that the trial didn't clear, and
+  nothing then changes. The compiler checks that the route of a trial saves nothing.
+- Just the loads in `unload` get records. Those in `accept` come last in her cargo, in the order
+  listed and stowed as it says, and a new load has the terms of today's offer at her port.
+- A trial's ship has the ballast and fuel that were asked for, and her old status. Its fuel bill is
+  what her bills rise by, at the port's price, and its surveys are her preview of those calls.
+- Sailing as far as she gets takes the estimate's hours on the chart and its fuel, pays its freight,
+  and leaves just its undelivered loads aboard.
+
+Which plans a trial refuses, and that a plan leaves the loads that stay aboard where it says, are
+only tested, against the same orders given one at a time.
 
 **Proved, of every route and every background job.** The store also checks these on every change,
 and saves nothing that breaks one:
@@ -130,7 +173,7 @@ and saves nothing that breaks one:
   that only the handler of `DELETE /me` can remove an account.
 
 **Proved, of privacy:** another player's ship, records and kept replies make no difference to the
-ship, the offers or the kept reply that are looked up for you, or to a refusal of the first two.
+ship, the offers, the trial or the kept reply that you're given, or to a refusal of the first three.
 Your previews use only that ship.
 
 **Where the proofs stop:**
@@ -152,7 +195,7 @@ arrives early. The job that deletes a leaver's rows checks that the account is g
 **Only tested:** that the formulas are those of a floating box, against a model that adds up thin
 slices; the figures that are shown, beyond which side of a limit they're on; the chart and the
 handbook; what's on offer, and that an open offer is found when you ask for it; that ships are
-brought in when they're due; what the replies say; that the list of unloadings and the replies to
+brought in when they're due; what the replies say; how a plan is read; that the list of unloadings and the replies to
 writes tell nothing of another player; the limit on idempotency keys; that a retry gets the first
 reply and is carried out once; that a flood of keys leaves the game open; that a deleted account's
 rows are erased; that an older saved game opens; and that play survives races, crashes and a failing
