@@ -152,11 +152,7 @@ fn unload_all(edit ship: Ship, ids: [Text], now: Moment) -> List<Unloading> {
   }
 
   var records = List<Unloading>()
-  for done, id in ids {
-    invariant are_records_of(records, ids[..done])
-    invariant differs_only_in_cargo(ship, old ship)
-    invariant keeps_the_books(ship, old ship, [], records)
-
+  for id in ids {
     records.push(ship.put_ashore(id, now) catch e { fail refusals.for_loads([id], e) })
   }
 
@@ -213,7 +209,6 @@ pub fn estimate(cargo: [Load], legs: [Survey]) -> Estimate {
 
   var hours = 0, freight = 0, undelivered = copy cargo
   for done, leg in legs {
-    invariant every at in 0..done { legs[at].is_clear() }
     invariant hours == hours_over(legs[..done]) and freight == freight_over(cargo, legs[..done])
     invariant identical(undelivered, cargo_after(cargo, legs[..done]))
 

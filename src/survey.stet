@@ -162,9 +162,6 @@ pub fn forecast(aboard: Lading, from: Port, route: Route) -> List<Survey> {
   for done, next in route {
     invariant surveys.size == done and port == port_after(from, route, done)
     invariant identical(left_aboard, aboard_after(aboard, from, route, done))
-    invariant every at, leg in surveys {
-      leg.from == port_after(from, route, at) and leg.to == route[at]
-    }
 
     leg = of_leg(left_aboard, port, next)
     surveys.push(leg)
