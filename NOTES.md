@@ -1,7 +1,10 @@
 # Notes
 
 ## Open questions
-None.
+- Should a top-up stop short where the full amount would put her outside the limits? The ticket has
+  her buy up to the level and go on, but fuel lies aft: with over 387 t, an empty ship with no
+  ballast is too far down by the stern. Rule 1 comes first, so she buys all that was ordered, is
+  surveyed with it aboard, and is held. A preview or a trial shows that beforehand.
 
 ## Rules that must always hold
 1. My ship never gets permission to sail outside the limits for depth, stability or bending: at
@@ -18,6 +21,8 @@ None.
 10. A trial changes nothing, and tells me nothing of another player.
 11. A plan is carried out whole or not at all. Straight after its trial, it gives just the ship,
     surveys, freight and fuel bill that the trial showed.
+12. She buys only the fuel that I've ordered, and I'm billed once for each ton, at the price of the
+    port where she took it.
 
 ## Other rules
 - Anyone may make any number of accounts, with no invitation. One address can make 600 an hour.
@@ -26,7 +31,10 @@ None.
 - A ship starts at Saltwick with 300 t of free fuel and no money. Money is in whole crowns.
 - Fuel is bought on account, so a balance can be negative and nobody is stranded. It can't be sold
   or pumped out. She needs no reserve, and may arrive with none.
-- She never buys fuel unless she's ordered to, so a route that outlasts her fuel ends with her held.
+- A route that outlasts her fuel, with what any standing order adds, ends with her held.
+- Previews, trials and plans count on her standing order. To keep rule 11, an estimate's `fuel_bill`
+  includes what that order would buy, also at a call where she'd then be held.
+- A standing order with a bad body gets its 400 ahead of `at_sea` and `no_ship`, as other orders do.
 - Players don't compete for loads: each may take every load on offer once.
 - Each port has 15 new offers at midnight UTC. A load that's aboard has no deadline.
 - A load that's put ashore early costs nothing, but that player can't take it again.
