@@ -391,6 +391,7 @@ test "a player has 1,000 replies a day kept for retries, and no more" with scena
     over = ann.with_header("idempotency-key", "one more")
     for reply in [
       over.put("/ship/fuel", `{"tons":400}`),
+      over.put("/ship/top-up", `{"tons":400}`),
       over.put("/ship/ballast", `{"tanks":{"fore_peak":100}}`),
       over.put("/ship/stowage", `{"loads":{}}`),
       over.post("/ship/cargo", acceptance(offers, 1)),
@@ -1055,6 +1056,64 @@ test "of two plans that race, one is carried out, and a trial sees all of it or 
   })
 }
 
+// ## Standing orders for fuel
+
+fn top_up(player: TestClient, tons: Int) -> Reply {
+  player.put("/ship/top-up", json.object().put("tons", tons).finish())
+}
+
+test "a standing order buys nothing as it's given, and is shown until it's canceled"
+    with scenarios {
+  with_server(() => {
+    ann = captain("ann")
+    new = ann.get("/ship")
+    expect not new.contains("top_up_tons")
+    for tons in [1, 450, 300] {
+      ordered = top_up(ann, tons)
+      expect ordered.status() == 200 and ordered.int_at("top_up_tons") == tons
+      expect ordered.body.replace("\"top_up_tons\":{tons},", "") == new.body
+      expect ann.get("/ship").body == ordered.body
+      expect trial(ann, `{}`).json_at("ship") == ordered.body
+    }
+
+    expect top_up(ann, 0).body == new.body
+  })
+}
+
+test "a standing order is refused with a bad body, at sea, or with no ship" with scenarios {
+  with_server(() => {
+    ann = captain("ann")
+    expect top_up(ann, 200).status() == 200
+    for tons in ["451", "-1", "1.5", "null", `"300"`, `300,"tons":0`, `300,"port":"saltwick"`] {
+      expect ann.put("/ship/top-up", "\{\"tons\":{tons}}").status() == 400
+    }
+
+    for body in [`{}`, "", "300", "[300]"] { expect ann.put("/ship/top-up", body).status() == 400 }
+
+    expect ann.post("/ship/sail", `{"calls":["larkmouth"]}`).text_at("status") == "at_sea"
+    expect fault_of(top_up(ann, 0)) == "409 at_sea" and top_up(ann, 451).status() == 400
+    expect ann.get("/ship").int_at("top_up_tons") == 200
+
+    bo = sign_up("bo")
+    expect fault_of(top_up(bo, 300)) == "404 no_ship" and top_up(bo, 451).status() == 400
+  })
+}
+
+test "a retry doesn't bring back a standing order that was replaced" with scenarios {
+  with_server(() => {
+    ann = captain("ann")
+    keyed = ann.with_header("idempotency-key", "a")
+    first = top_up(keyed, 300)
+    expect first.int_at("top_up_tons") == 300 and top_up(ann, 200).status() == 200
+    for _ in 0..2 {
+      expect top_up(keyed, 300).body == first.body
+      expect ann.get("/ship").int_at("top_up_tons") == 200
+      power_loss()
+      start([])
+    }
+  })
+}
+
 // ## Tests that find every route by themselves
 
 fn set_up_customer(name: Str) -> Customer {
@@ -1067,6 +1126,7 @@ fn set_up_customer(name: Str) -> Customer {
 
   expect owner.put("/ship/ballast", `{"tanks":{"fore_peak":100,"aft_peak":10}}`).status() == 200
   expect owner.put("/ship/fuel", `{"tons":320}`).status() == 200
+  expect top_up(owner, 300).status() == 200
 
   offers = owner.get("/offers")
   var plan = json.object()
@@ -1128,6 +1188,7 @@ test "nobody else can tell what Ann carries, has unloaded or has earned" with sc
       }
 
       expect ann.post("/ship/cargo/{offers.text_at("offers.1.id")}/unload", "").status() == 200
+      expect top_up(ann, 300).status() == 200
       ann.post("/ship/sail", `{"calls":["cinder_quay","saltwick"]}`)
     })
 
@@ -1147,6 +1208,7 @@ test "nobody else can tell what Ann carries, has unloaded or has earned" with sc
     expect bo.put("/ship/stowage", json.object().object("loads", plan).finish()).status() == 200
     expect bo.put("/ship/ballast", `{"tanks":{"fore_peak":100}}`).status() == 200
     expect bo.put("/ship/fuel", `{"tons":320}`).status() == 200
+    expect top_up(bo, 250).status() == 200
     swap = "\{\"unload\":[\"#1\"],\"accept\":[{acceptance(offers, 3)}]}"
     expect trial(bo, swap).status() == 200 and carry_out(bo, swap).status() == 200
     wait(50h)  // She has been paid at Cinder Quay, and is at sea again.

@@ -21,6 +21,7 @@ pub fn add_routes(edit router: http.Router<Text>) {
   router.read("GET /offers", list_offers)
   router.write("PUT /ship/ballast", set_ballast)
   router.write("PUT /ship/fuel", fill_fuel)
+  router.write("PUT /ship/top-up", set_top_up)
   router.write("POST /ship/cargo", accept)
   router.write("PUT /ship/stowage", restow)
   router.write("POST /ship/cargo/:id/unload", put_ashore)
@@ -62,6 +63,12 @@ data FuelLevel is Json { tons: Fuel }
 fn fill_fuel(caller: SignedIn<Text>, request: Request, level: FuelLevel) -> Response {
   replies.write(request, caller, 200, (state, tx) => {
     state.command(tx, ship => ship.fill_fuel_to(level.tons))
+  })
+}
+
+fn set_top_up(caller: SignedIn<Text>, request: Request, level: FuelLevel) -> Response {
+  replies.write(request, caller, 200, (state, tx) => {
+    state.command(tx, ship => ship.set_top_up(level.tons))
   })
 }
 

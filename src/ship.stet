@@ -40,6 +40,7 @@ pub type Ship {
   pub readonly tons_unloaded: Int = 0,
   pub readonly freight_earned: Int = 0,
   pub readonly fuel_bills: Int = 0,
+  pub readonly top_up: Fuel = 0,  // the level of her standing order for fuel, or 0 if she has none
 }
   // Every ton accepted is either aboard or unloaded.
   claim @tons_accepted == @lading.cargo.sum(load => Int(load.offer.tons)) + @tons_unloaded
@@ -62,12 +63,13 @@ pub type Ship {
   claim every method except [set_ballast] { identical(@lading.ballast, old @lading.ballast) }
   claim every method except [fill_fuel_to, arrive] { @lading.fuel == old @lading.fuel }
   claim every method except [fill_fuel_to] { @fuel_bills == old @fuel_bills }
+  claim every method except [set_top_up] { @top_up == old @top_up }
 
 pub Ship is store.Row
 pub Ship is Equal
 
 pub fn Ship.new(take name: ShipName) -> Ship {
-  claim result.status is :in_port
+  claim result.status is :in_port and result.top_up == 0
 
   Ship { name, lading: Lading { fuel: starting_fuel } }
 }
@@ -113,6 +115,14 @@ pub fn Ship.fill_fuel_to(edit self, level: Fuel) {
 
   @fuel_bills += (level - @lading.fuel) * @port.fuel_price
   @lading.fuel = level
+}
+
+pub fn Ship.set_top_up(edit self, level: Fuel) {
+  claim succeeds == (old @status is not :at_sea(_))
+  claim identical(self, Ship { ..old self, top_up: if succeeds { level } else { old @top_up } })
+
+  @check_in_port()
+  @top_up = level
 }
 
 // A load goes aboard as it's accepted. In port it only has to fit, so that a player can work toward

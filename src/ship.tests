@@ -131,6 +131,7 @@ test "nothing can be done to her at sea" {
   (before, id) = (copy ship, load_for(:cinder_quay, 500).id)
   expect ship.set_ballast(Map()) fails error.Error { status: 409, .. }
   expect ship.fill_fuel_to(450) fails error.Error { status: 409, .. }
+  expect ship.set_top_up(450) fails error.Error { status: 409, .. }
   expect ship.accept(load_for(:larkmouth, 200), stow([(:upper_1, 200)])) fails error.Error {
     status: 409,
     ..,

@@ -27,6 +27,7 @@ pub data ShipView is Json {
   figures: Figures,
   findings: List<Finding>,  // about her as she lies in port
   fuel_tons: Int,
+  top_up_tons: Int?,
   ballast: Ballast,
   cargo: List<LoadView>,
   holds: Map<Hold, HoldView>,
@@ -60,6 +61,7 @@ pub fn of_ship(ship: Ship, now: Moment) -> ShipView {
     figures,
     findings: findings(broken, figures, ship.port),
     fuel_tons: aboard.fuel,
+    top_up_tons: if ship.top_up > 0 { ship.top_up } else { none },
     ballast: aboard.ballast,
     cargo: aboard.cargo.map(of_load),
     holds: Map.of(Hold.all, hold => (hold, of_hold(aboard, hold))),
