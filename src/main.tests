@@ -1114,6 +1114,142 @@ test "a retry doesn't bring back a standing order that was replaced" with scenar
   })
 }
 
+const round = `{"calls":["cinder_quay","old_meridian","tern_shoals","port_amber","larkmouth"]}`
+
+fn sail_round(player: TestClient, top_up_tons: Int) {
+  expect top_up(player, top_up_tons).int_at("fuel_bills") == 0
+  expect player.post("/ship/sail", round).text_at("status") == "at_sea"
+  wait(1s)  // so that a wait of whole hours ends once her arrival is saved, and not as it falls due
+}
+
+// Her status, port, fuel and bills.
+fn fuel_log(player: TestClient) -> (Text, Text, Int, Int) {
+  ship = player.get("/ship")
+  (
+    ship.text_at("status"),
+    ship.text_at("port"),
+    ship.int_at("fuel_tons"),
+    ship.int_at("fuel_bills"),
+  )
+}
+
+test "she tops up between the legs of a route, from voyage to voyage" with scenarios {
+  with_server(() => {
+    ann = captain("ann")
+    sail_round(ann, 300)
+    wait(49h)
+    expect fuel_log(ann) == ("at_sea", "cinder_quay", 300, 6860)
+    expect ann.get("/ship").text_at("voyage.to") == "old_meridian"
+    wait(58h)
+    expect fuel_log(ann) == ("at_sea", "old_meridian", 300, 6860 + 116 * 110)
+    wait(54h)
+    expect fuel_log(ann) == ("at_sea", "tern_shoals", 300, 19_620 + 108 * 150)
+    wait(54h)
+    expect fuel_log(ann) == ("at_sea", "port_amber", 300, 35_820 + 108 * 90)
+    wait(60h)
+    expect fuel_log(ann) == ("in_port", "larkmouth", 180, 45_540)
+
+    expect ann.post("/ship/sail", `{"calls":["saltwick","cinder_quay"]}`).status() == 200
+    expect fuel_log(ann) == ("at_sea", "larkmouth", 180, 45_540)
+    wait(98h + 1s)
+    expect fuel_log(ann) == ("in_port", "cinder_quay", 202, 67_340)
+  })
+}
+
+test "she tops up the same though the server was down all the while" with scenarios {
+  with_server(() => {
+    ann = captain("ann")
+    sail_round(ann, 300)
+    kill()
+    wait(275h)
+    start([])
+    wait(1s)
+    expect fuel_log(ann) == ("in_port", "larkmouth", 180, 45_540)
+  })
+}
+
+test "she buys none where she already has as much as was ordered" with scenarios {
+  with_server(() => {
+    ann = captain("ann")
+    sail_round(ann, 150)
+    wait(49h)
+    expect fuel_log(ann) == ("at_sea", "cinder_quay", 202, 0)
+    wait(58h)
+    expect fuel_log(ann) == ("at_sea", "old_meridian", 150, 64 * 110)
+    wait(168h)
+    expect fuel_log(ann) == ("in_port", "larkmouth", 30, 32_960)
+  })
+}
+
+test "she buys no more than was ordered, and a new order doesn't release her" with scenarios {
+  with_server(() => {
+    ann = captain("ann")
+    sail_round(ann, 100)
+    wait(107h)
+    held = ann.get("/ship")
+    expect held.json_at("held.survey.reasons")
+      == `["She needs 8 t more fuel to reach Tern Shoals."]`
+    expect fuel_log(ann) == ("held", "old_meridian", 100, 1540)
+
+    ordered = top_up(ann, 300)
+    expect ordered.status() == 200 and ordered.json_at("held") == held.json_at("held")
+    wait(day)
+    expect fuel_log(ann) == ("held", "old_meridian", 100, 1540)
+    expect ann.post("/ship/sail", `{"calls":["tern_shoals","port_amber"]}`).status() == 200
+    expect fuel_log(ann) == ("held", "old_meridian", 100, 1540)
+  })
+}
+
+test "a standing order that's canceled buys nothing" with scenarios {
+  with_server(() => {
+    ann = captain("ann")
+    expect top_up(ann, 300).status() == 200
+    sail_round(ann, 0)
+    wait(107h)
+    held = ann.get("/ship")
+    expect held.text_at("held.survey.reasons.0") == "She needs 22 t more fuel to reach Tern Shoals."
+    expect fuel_log(ann) == ("held", "old_meridian", 86, 0) and not held.contains("top_up_tons")
+  })
+}
+
+test "she's held if her top-up puts her outside the limits" with scenarios {
+  with_server(() => {
+    (ann, bo) = (captain("ann"), captain("bo"))
+    sail_round(ann, 388)
+    sail_round(bo, 387)
+    wait(49h)
+    expect fuel_log(ann) == ("held", "cinder_quay", 388, 186 * 70)
+    expect ann.get("/ship")
+      .text_at("held.survey.reasons.0")
+      .starts_with("On leaving Cinder Quay: She's down 2.01 m by the stern")
+    expect fuel_log(bo) == ("at_sea", "cinder_quay", 387, 185 * 70)
+  })
+}
+
+test "whatever fails as she arrives, her top-up is billed once" with scenarios {
+  with_server(() => {
+    ann = captain("ann")
+    sail_round(ann, 300)
+    wait(49h - 2s)
+    simulate(() => wait(5s))
+    wait(5m)
+    expect fuel_log(ann) == ("at_sea", "cinder_quay", 300, 6860)
+  })
+}
+
+test "a standing order that races with a sailing buys fuel only if it was taken" with scenarios {
+  with_server(() => {
+    ann = captain("ann")
+    replies = simulate(only: [], () => {
+      tasks.map_index(2, i => if i == 0 { ann.post("/ship/sail", round) } else { top_up(ann, 300) })
+    })
+
+    wait(49h + 1m)
+    outcome = (replies[1].status(), ann.get("/ship").int_at("fuel_bills"))
+    expect outcome == (409, 0) or outcome == (200, 6860)
+  })
+}
+
 // ## Tests that find every route by themselves
 
 fn set_up_customer(name: Str) -> Customer {

@@ -62,8 +62,15 @@ pub type Ship {
   claim every method except [arrive] { @port == old @port }
   claim every method except [set_ballast] { identical(@lading.ballast, old @lading.ballast) }
   claim every method except [fill_fuel_to, arrive] { @lading.fuel == old @lading.fuel }
-  claim every method except [fill_fuel_to] { @fuel_bills == old @fuel_bills }
+  claim every method except [fill_fuel_to, arrive] { @fuel_bills == old @fuel_bills }
   claim every method except [set_top_up] { @top_up == old @top_up }
+
+  // Whatever she does, each ton of fuel that comes aboard is billed once, at the price where she
+  // is.
+  claim every method {
+    taken = @lading.fuel - old @lading.fuel + 2 * chart.hours_between(old @port, @port)
+    taken >= 0 and @fuel_bills == old @fuel_bills + taken * @port.fuel_price
+  }
 
 pub Ship is store.Row
 pub Ship is Equal
@@ -350,8 +357,9 @@ fn clearance(aboard: Lading, from: Port, to: Port, onward: [Port], now: Moment) 
   :at_sea(Passage { to, departed_at: now, arrives_at, onward: copy onward })
 }
 
-// Ends her passage, unloads the cargo for this port, and asks for clearance to the next. It all
-// happens as of when she was due, so a server that was down doesn't delay her.
+// Ends her passage, and unloads the cargo for this port. If she has another call, she tops up her
+// fuel, and asks for clearance with that aboard. It all happens as of when she was due, so a server
+// that was down doesn't delay her.
 pub fn Ship.arrive(edit self) -> List<Unloading> {
   // She ends up just as the survey of this leg foresaw, and is paid for what came off.
   claim identical(
@@ -391,9 +399,14 @@ pub fn Ship.arrive(edit self) -> List<Unloading> {
     }
   }
 
-  // She has burned the leg's fuel, and goes on with her route.
+  // She has burned the leg's fuel, bought just what her order calls for, and goes on with her
+  // route.
   claim if old @status is :at_sea(passage) { @port == passage.to }
-  claim @lading.fuel == old @lading.fuel - 2 * chart.hours_between(old @port, @port)
+  claim if old @status is :at_sea(passage) {
+    left = old @lading.fuel - 2 * chart.hours_between(old @port, @port)
+    @lading.fuel == if passage.onward.size > 0 and left < @top_up { Int(@top_up) } else { left }
+  }
+
   claim identical(@lading.ballast, old @lading.ballast)
   claim if old @status is :at_sea(passage) and passage.onward.first() is some(next) {
     follows_survey(@status, survey.of_leg(@lading, @port, next))
@@ -414,6 +427,11 @@ pub fn Ship.arrive(edit self) -> List<Unloading> {
   @port = to
   @tons_unloaded += delivered.sum(unloading => Int(unloading.offer.tons))
   @freight_earned += delivered.sum(unloading => unloading.offer.freight)
+  if not onward.is_empty() and @lading.fuel < @top_up {
+    @fuel_bills += (@top_up - @lading.fuel) * to.fuel_price
+    @lading.fuel = @top_up
+  }
+
   @status = match onward.first() {
     some(next) => clearance(@lading, to, next, onward[1..], arrives_at)
     none => :in_port

@@ -125,6 +125,19 @@ test "she sails on from port to port until a survey holds her" {
   expect ship.arrive().size == 1 and ship.lading.fuel == 0 and ship.freight_earned == 8000
 }
 
+test "she tops up at her first port and her last, if she passes through them on the way" {
+  var ship = laden()
+  ship.set_top_up(320)
+  ship.sail([:cinder_quay, :saltwick, :cinder_quay], start)
+  expect ship.lading.fuel == 300
+  for bills in [118 * 70, 118 * 70 + 98 * 100, 118 * 70 + 98 * 100] {
+    _ = ship.arrive()
+    expect ship.fuel_bills == bills
+  }
+
+  expect ship.status == :in_port and ship.lading.fuel == 222
+}
+
 test "nothing can be done to her at sea" {
   var ship = laden()
   ship.sail([:cinder_quay], start)
