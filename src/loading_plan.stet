@@ -47,6 +47,8 @@ pub fn Plan.try_on(self, take ship: Ship, offers: [Offer], now: Moment) -> Trial
       and result.ship.fuel_bills == (old ship).fuel_bills + result.fuel_bill
   }
 
+  claim if succeeds { result.ship.top_up == (old ship).top_up }
+
   // Just the loads in `unload` are landed, and those in `accept` come last, stowed as it says.
   claim if succeeds {
     are_records_of(result.records, @unload) and ends_with(result.ship.lading.cargo, @accept)
@@ -87,7 +89,8 @@ pub fn Plan.carry_out(
   // With calls she sails, and what she then carries would be cleared for every leg.
   claim if succeeds and @calls is some(route) {
     result.0.status is :at_sea(_)
-      and survey.forecast(result.0.lading, result.0.port, route).all(leg => leg.is_clear())
+      and survey.forecast(result.0.lading, result.0.top_up, result.0.port, route)
+        .all(leg => leg.is_clear())
   }
 
   var trial = @try_on(ship, offers, now)
@@ -143,6 +146,7 @@ spec fn differs_only_in_cargo(now: Ship, was: Ship) -> Bool {
     and now.lading.fuel == was.lading.fuel
     and now.freight_earned == was.freight_earned
     and now.fuel_bills == was.fuel_bills
+    and now.top_up == was.top_up
 }
 
 fn unload_all(edit ship: Ship, ids: [Text], now: Moment) -> List<Unloading> {

@@ -1250,6 +1250,34 @@ test "a standing order that races with a sailing buys fuel only if it was taken"
   })
 }
 
+test "a preview, a trial and a plan count on her standing order" with scenarios {
+  with_server(() => {
+    ann = captain("ann")
+    query = "call=cinder_quay&call=old_meridian&call=tern_shoals&call=port_amber&call=larkmouth"
+
+    // Each row has an order, and the fuel that she'd have at the start of each leg.
+    cases: List<(Int, List<Int>)> = [
+      (0, [300, 202, 86]),
+      (100, [300, 202, 100]),
+      (450, [300, 450]),
+      (150, [300, 202, 150, 150, 150]),
+    ]
+
+    for (tons, fuels) in cases {
+      expect top_up(ann, tons).status() == 200
+      preview = ann.get("/ship/survey?{query}")
+      legs = preview.int_at("legs.size")
+      expect List.filled_by(legs, at => preview.int_at("legs.{at}.conditions.0.fuel_tons")) == fuels
+      expect trial(ann, round).json_at("survey") == preview.body
+      if legs < 5 { expect fault_of(carry_out(ann, round)) == "409 not_cleared" }
+    }
+
+    expect carry_out(ann, round).text_at("status") == "at_sea"
+    wait(275h + 1s)
+    expect fuel_log(ann) == ("in_port", "larkmouth", 30, 32_960)
+  })
+}
+
 // ## Tests that find every route by themselves
 
 fn set_up_customer(name: Str) -> Customer {

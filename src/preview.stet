@@ -1,5 +1,6 @@
 // Proves that a voyage goes just as its preview and its estimate said. Nothing calls this code:
 // main imports it so that it's proved.
+import ./lading { Lading }
 import ./loading_plan { cargo_after, freight_over, hours_over }
 import ./ship { Ship }
 import ./survey { Route, Survey, aboard_after, port_after }
@@ -19,7 +20,8 @@ pub fn voyage_follows_preview(edit ship: Ship, route: Route, now: Moment) -> Boo
   ship.sail(route, now) catch _ { return false }
   for done, leg in legs {
     invariant ship.port == port_after(from, route, done)
-    invariant identical(ship.lading, aboard_after(aboard, from, route, done))
+    invariant ship.top_up == old ship.top_up
+    invariant identical(ship.lading, aboard_after(aboard, ship.top_up, from, route, done))
     invariant match ship.status {
       :at_sea(passage) => done < legs.size
         and legs[done].is_clear()
@@ -41,9 +43,14 @@ pub fn voyage_follows_preview(edit ship: Ship, route: Route, now: Moment) -> Boo
       :in_port => return false
     }
 
-    // Once that port's cargo is off, she floats as the preview said that she would.
+    // Once that port's cargo is off, she floats as the preview said that she would, both before any
+    // top-up and after it.
     _ = ship.arrive()
-    if ship.port != route[done] or ship.lading.figures() != leg.conditions[2].figures {
+    discharged = leg.conditions[2]
+    topped_up = if done + 1 < legs.size { legs[done + 1].conditions[0] } else { discharged }
+    if ship.port != route[done]
+        or (Lading { ..ship.lading, fuel: discharged.fuel }).figures() != discharged.figures
+        or ship.lading.figures() != topped_up.figures {
       return false
     }
   }
@@ -66,7 +73,8 @@ pub fn voyage_follows_estimate(edit ship: Ship, route: Route, now: Moment) -> Bo
   while ship.status is :at_sea(passage) {
     invariant 0 <= done <= legs.size and ship.port == port_after(from, route, done)
     invariant every at in 0..done { legs[at].is_clear() }
-    invariant identical(ship.lading, aboard_after(aboard, from, route, done))
+    invariant ship.top_up == old ship.top_up
+    invariant identical(ship.lading, aboard_after(aboard, ship.top_up, from, route, done))
     invariant identical(ship.lading.cargo, cargo_after(aboard.cargo, legs[..done]))
     invariant ship.lading.fuel == aboard.fuel - 2 * hours_over(legs[..done])
     invariant ship.freight_earned == earned + freight_over(aboard.cargo, legs[..done])

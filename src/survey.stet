@@ -133,13 +133,17 @@ pub fn check_route(from: Port, route: Route) {
 }
 
 // Surveys each leg as it will be when she gets there, up to the first one that she'd be held for.
-pub fn forecast(aboard: Lading, from: Port, route: Route) -> List<Survey> {
+// `top_up` is the level of her standing order for fuel.
+pub fn forecast(aboard: Lading, top_up: Fuel, from: Port, route: Route) -> List<Survey> {
   claim succeeds == is_route_from(from, route)
   claim if succeeds { 1 <= result.size <= route.size }
   claim if succeeds {
     every at in 0..result.size {
-      result[at]
-        == of_leg(aboard_after(aboard, from, route, at), port_after(from, route, at), route[at])
+      result[at] == of_leg(
+        aboard_after(aboard, top_up, from, route, at),
+        port_after(from, route, at),
+        route[at],
+      )
     }
   }
 
@@ -161,12 +165,13 @@ pub fn forecast(aboard: Lading, from: Port, route: Route) -> List<Survey> {
   var surveys = List<Survey>(), left_aboard = aboard, port = from
   for done, next in route {
     invariant surveys.size == done and port == port_after(from, route, done)
-    invariant identical(left_aboard, aboard_after(aboard, from, route, done))
+    invariant identical(left_aboard, aboard_after(aboard, top_up, from, route, done))
 
     leg = of_leg(left_aboard, port, next)
     surveys.push(leg)
     if not leg.is_clear() { break }
     left_aboard = left_aboard.after_burning(fuel_needed(port, next)).without_cargo_for(next)
+    if done + 1 < route.size and left_aboard.fuel < top_up { left_aboard.fuel = top_up }
     port = next
   }
 
@@ -183,14 +188,21 @@ pub spec fn port_after(from: Port, route: [Port], legs: Int) -> Port {
   route.get(legs - 1) else from
 }
 
-// What she then has aboard.
-pub spec fn aboard_after(aboard: Lading, from: Port, route: [Port], legs: Int) -> Lading {
+// What she then has aboard, with any fuel that she has bought for the next leg.
+pub spec fn aboard_after(
+  aboard: Lading,
+  top_up: Fuel,
+  from: Port,
+  route: [Port],
+  legs: Int,
+) -> Lading {
   if legs <= 0 { return aboard }
-  earlier = aboard_after(aboard, from, route, legs - 1)
+  earlier = aboard_after(aboard, top_up, from, route, legs - 1)
   (left, reached) = (port_after(from, route, legs - 1), port_after(from, route, legs))
+  least_fuel = if legs < route.size { Int(top_up) } else { 0 }
   Lading {
     ..earlier,
-    fuel: max(earlier.fuel - 2 * chart.hours_between(left, reached), 0),
+    fuel: max(earlier.fuel - 2 * chart.hours_between(left, reached), least_fuel),
     cargo: earlier.cargo.filter(load => load.offer.destination != reached),
   }
 }
