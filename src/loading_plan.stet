@@ -26,7 +26,7 @@ pub data Plan {
 }
 
 // What a plan would come to. `ship` is as she'd lie once the work in port was done.
-// There are `legs` only if the plan has calls.
+// `fuel_bill` is for that work alone. There are `legs` only if the plan has calls.
 pub data Trial { ship: Ship, records: List<Unloading>, fuel_bill: Int, legs: List<Survey>? }
 
 // `offers` are those that are open to her player, before any of this work.
@@ -202,8 +202,15 @@ fn accept_one(edit ship: Ship, wanted: Acceptance, offers: [Offer]) {
   ship.accept(offer, wanted.stowage)
 }
 
-// A voyage as far as she'd get. `undelivered` is the loads that would still be aboard.
-pub data Estimate { hours: Int, fuel_burned: Int, freight: Int, undelivered: List<Load> }
+// A voyage as far as she'd get. `undelivered` is the loads that would still be aboard, and
+// `top_up_bill` is for the fuel that her standing order would buy on the way.
+pub data Estimate {
+  hours: Int,
+  fuel_burned: Int,
+  top_up_bill: Int,
+  freight: Int,
+  undelivered: List<Load>,
+}
 
 pub fn estimate(cargo: [Load], legs: [Survey]) -> Estimate {
   spec sailed = legs[..legs.find_where(leg => not leg.is_clear()) else legs.size]
@@ -211,18 +218,24 @@ pub fn estimate(cargo: [Load], legs: [Survey]) -> Estimate {
   claim result.freight == freight_over(cargo, sailed)
   claim identical(result.undelivered, cargo_after(cargo, sailed))
 
-  var hours = 0, freight = 0, undelivered = copy cargo
+  var hours = 0, top_up_bill = 0, freight = 0, undelivered = copy cargo
   for done, leg in legs {
     invariant hours == hours_over(legs[..done]) and freight == freight_over(cargo, legs[..done])
     invariant identical(undelivered, cargo_after(cargo, legs[..done]))
 
     if not leg.is_clear() { break }
+
+    // She buys the difference between the fuel that she'd leave with and what she arrives with.
+    if legs.get(done + 1) is some(next) {
+      top_up_bill += (next.conditions[0].fuel - leg.conditions[1].fuel) * leg.to.fuel_price
+    }
+
     hours += chart.hours_between(leg.from, leg.to)
     freight += undelivered.filter(it => it.offer.destination == leg.to).sum(it => it.offer.freight)
     undelivered = undelivered.filter(it => it.offer.destination != leg.to)
   }
 
-  Estimate { hours, fuel_burned: hull.fuel_per_hour * hours, freight, undelivered }
+  Estimate { hours, fuel_burned: hull.fuel_per_hour * hours, top_up_bill, freight, undelivered }
 }
 
 // src/preview.stet proves that these are what she gets by sailing those legs.

@@ -1278,6 +1278,40 @@ test "a preview, a trial and a plan count on her standing order" with scenarios 
   })
 }
 
+test "a laden ship is paid her freight, and billed for the fuel that a trial showed"
+    with scenarios {
+  is_by_plan = each(false, true)
+  with_server(() => {
+    ann = captain("ann")
+    expect top_up(ann, 320).status() == 200
+    expect trial(ann, sound_plan).json_at("estimate")
+      == `{"hours":107,"fuel_burned_tons":214,"freight":41887,"undelivered":[],"fuel_bill":8860}`
+
+    if is_by_plan {
+      expect carry_out(ann, sound_plan).status() == 200
+    } else {
+      expect carry_out(ann, "\{\"accept\":[{loads_1_and_14}]}").status() == 200
+      expect ann.put("/ship/fuel", `{"tons":320}`).status() == 200
+      expect ann.post("/ship/sail", `{"calls":["cinder_quay","old_meridian"]}`).status() == 200
+    }
+
+    wait(107h + 1s)
+    expect fuel_log(ann) == ("in_port", "old_meridian", 204, 8860)
+    ship = ann.get("/ship")
+    expect ship.int_at("freight_earned") == 41_887 and ship.int_at("balance") == 33_027
+  })
+}
+
+test "an estimate bills her top-ups as far as the call where she'd be held" with scenarios {
+  with_server(() => {
+    ann = captain("ann")
+    for (tons, bill) in [(0, 0), (100, 1540), (150, 32_960), (300, 45_540), (450, 248 * 70)] {
+      expect top_up(ann, tons).status() == 200
+      expect trial(ann, round).int_at("estimate.fuel_bill") == bill
+    }
+  })
+}
+
 // ## Tests that find every route by themselves
 
 fn set_up_customer(name: Str) -> Customer {

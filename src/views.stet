@@ -222,13 +222,13 @@ pub data EstimateView is Json {
   fuel_bill: Int,
 }
 
-fn of_estimate(estimate: Estimate, fuel_bill: Int) -> EstimateView {
+fn of_estimate(estimate: Estimate, bill_in_port: Int) -> EstimateView {
   EstimateView {
     hours: estimate.hours,
     fuel_burned_tons: estimate.fuel_burned,
     freight: estimate.freight,
     undelivered: estimate.undelivered.map(load => copy load.offer.id),
-    fuel_bill,
+    fuel_bill: bill_in_port + estimate.top_up_bill,
   }
 }
 
