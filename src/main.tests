@@ -634,6 +634,12 @@ test "a game that was saved with its keys in memory still opens" with scenarios 
     arrived = ann.get("/ship")
     expect arrived.text_at("port") == "cinder_quay" and arrived.int_at("freight_earned") == 4346
     expect ann.get("/ship/unloadings").text_at("unloadings.0.at") == "2027-01-10T21:21:55.951Z"
+
+    // Her ship can take a standing order, though it was saved before there were any.
+    expect top_up(ann, 300).status() == 200
+    kill()
+    start([])
+    expect ann.get("/ship").int_at("top_up_tons") == 300 and bo.get("/ship").bytes() == bos_old_ship
   })
 }
 

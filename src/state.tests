@@ -187,6 +187,7 @@ type Move =
   | put_ashore(Pick)
   | ballast(Tank, u8)
   | refuel
+  | top_up(hull.Fuel)
   | sail(Port, Port)
   | deliver(Pick)
 
@@ -216,6 +217,7 @@ fn make_move(edit state: State, tx: Tx, move: Move) {
     :ballast(tank, tons) =>
       _ = state.command(tx, it => it.set_ballast(Map.of_pairs([(tank, hull.Tons(tons))])))
     :refuel => _ = state.command(tx, it => it.fill_fuel_to(340))
+    :top_up(level) => _ = state.command(tx, it => it.set_top_up(level))
     :sail(first, second) => _ = state.command(tx, it => it.sail([first, second], tx.now))
     :deliver(pick) => if cargo.get(pick % 3) is some(load) {
       _ = state.command(tx, it => it.sail([load.offer.destination], tx.now))
@@ -244,8 +246,9 @@ test "in any game, she's safe at every hour and port, and the books balance" (
 ) {
   var state = with_anns(Ship("Plimsoll"))
   var now = Moment.epoch() + 24h * day
-  var accepted = Map<Text, Offer>()
+  var accepted = Map<Text, Offer>(), ordered = 0
   for move in moves {
+    if move is :top_up(level) { ordered = level }
     change(edit state, now, (after, tx) => make_move(edit after, tx, move))
     for load in anns_ship(state).lading.cargo { accepted[load.offer.id] = load.offer }
 
@@ -256,9 +259,18 @@ test "in any game, she's safe at every hour and port, and the books balance" (
         now += 1h
       }
 
+      (fuel, bills) = (anns_ship(state).lading_at(now).fuel, anns_ship(state).fuel_bills)
       change(edit state, now, (after, tx) => after.arrive(tx))
-      expect limits.broken(anns_ship(state).lading.figures(), passage.to).is_empty()
-      expect anns_ship(state).lading.cargo.all(load => load.offer.destination != passage.to)
+      arrived = anns_ship(state)
+      discharged = lading.Lading { ..arrived.lading, fuel }
+      expect limits.broken(discharged.figures(), passage.to).is_empty()
+      expect arrived.lading.cargo.all(load => load.offer.destination != passage.to)
+
+      bought = if passage.onward.is_empty() { 0 } else { max(ordered - fuel, 0) }
+      expect arrived.lading.fuel == fuel + bought
+      expect arrived.fuel_bills == bills + bought * passage.to.fuel_price
+      expect limits.broken(arrived.lading.figures(), passage.to).is_empty()
+        or (bought > 0 and arrived.status is :held(_))
     }
 
     at_rest = anns_ship(state)
@@ -321,10 +333,16 @@ data Draft {
   ballast: (Tank, u8)?,
   fuel_tons: hull.Fuel?,
   calls: (Port, Port, Port)?,
+  top_up: hull.Fuel?,
 }
 
-// Gives Ann the loads that the draft starts with, where they fit, and returns its plan.
+// Gives Ann the draft's standing order and the loads that it starts with, where they fit, and
+// returns its plan.
 fn set_up(edit state: State, now: Moment, draft: Draft) -> Plan {
+  if draft.top_up is some(level) {
+    change(edit state, now, (after, tx) => _ = after.command(tx, it => it.set_top_up(level)))
+  }
+
   var plan = Plan {}, moves = Map<Text, Stowage>()
   for at, fate in draft.fates {
     offer = market.offers(:saltwick, now)[(draft.first_offer + 4 * at) % 15]
@@ -372,9 +390,10 @@ fn check_against_orders(draft: Draft, now: Moment) {
   }
 
   // The model's ship sails as far as she can.
-  var sailed = anns_ship(model), ended = now
+  var sailed = anns_ship(model), ended = now, burned = 0
   while sailed.status is :at_sea(passage) {
     ended = passage.arrives_at
+    burned += sailed.lading.fuel - sailed.lading_at(ended).fuel
     _ = sailed.arrive()
   }
 
@@ -383,7 +402,9 @@ fn check_against_orders(draft: Draft, now: Moment) {
   expect trial.fuel_bill == anns_ship(model).fuel_bills
   estimate = loading_plan.estimate(trial.ship.lading.cargo, trial.legs else [])
   expect now + 1h * estimate.hours == ended and estimate.freight == sailed.freight_earned
-  expect estimate.fuel_burned == trial.ship.lading.fuel - sailed.lading.fuel
+  expect estimate.fuel_burned == burned
+  if draft.top_up is none { expect burned == trial.ship.lading.fuel - sailed.lading.fuel }
+  expect trial.fuel_bill + estimate.top_up_bill == sailed.fuel_bills
   expect estimate.undelivered == sailed.lading.cargo
 
   if sailed.status is :held(detention) {
@@ -411,6 +432,7 @@ test "a plan that sails does what its orders would" {
     ballast: (:fore_peak, 200),
     fuel_tons: 450,
     calls: (:cinder_quay, :old_meridian, each(:saltwick, :tern_shoals, :larkmouth)),
+    top_up: each(none, 300, 450),
   }
 
   check_against_orders(draft, Moment.epoch())

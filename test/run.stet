@@ -12,6 +12,8 @@ data Offer is Json { id: Text, tons: Int }
 data Offers is Json { offers: List<Offer> }
 data Acceptance is Json { offer: Text, stowage: Map<Text, Int> }
 data SailingOrder is Json { calls: List<Text> }
+data Estimate is Json { hours: Int, fuel_bill: Int }
+data Trial is Json { estimate: Estimate }
 data Ship is Json { status: Text, tons_accepted: Int, tons_aboard: Int, tons_unloaded: Int }
 
 // Shares a load between the eight lower holds, with the odd tons on an upper deck.
@@ -80,7 +82,20 @@ fn main() {
   tons = handle_every_offer(api)
   longest_route =
     List.filled_by(20, leg => if leg % 2 == 0 { Text("cinder_quay") } else { Text("saltwick") })
-  sailed = api.post_json<Ship>("/ship/sail", json.encode(SailingOrder { calls: longest_route }))
+  order = json.encode(SailingOrder { calls: longest_route })
+
+  // She'd buy 98 t at each call but the last: ten times at Cinder Quay, and nine at Saltwick.
+  _ = api.request("/ship/top-up", web.Request {
+    method: "PUT",
+    body: :bytes("application/json", `{"tons":300}`),
+  })
+
+  if api.post_json<Trial>("/ship/trial", order).estimate
+      != (Estimate { hours: 20 * 49, fuel_bill: 98 * (10 * 70 + 9 * 100) }) {
+    panic("her standing order wouldn't take her along the longest route")
+  }
+
+  sailed = api.post_json<Ship>("/ship/sail", order)
   if sailed
       != (Ship { status: "at_sea", tons_accepted: tons, tons_aboard: 0, tons_unloaded: tons }) {
     panic("she didn't sail with her books in order")
