@@ -215,12 +215,14 @@ pub data Estimate {
 pub fn estimate(cargo: [Load], legs: [Survey]) -> Estimate {
   spec sailed = legs[..legs.find_where(leg => not leg.is_clear()) else legs.size]
   claim result.hours == hours_over(sailed) and result.fuel_burned == 2 * result.hours
+  claim result.top_up_bill == top_ups_over(legs, sailed.size)
   claim result.freight == freight_over(cargo, sailed)
   claim identical(result.undelivered, cargo_after(cargo, sailed))
 
   var hours = 0, top_up_bill = 0, freight = 0, undelivered = copy cargo
   for done, leg in legs {
     invariant hours == hours_over(legs[..done]) and freight == freight_over(cargo, legs[..done])
+    invariant top_up_bill == top_ups_over(legs, done)
     invariant identical(undelivered, cargo_after(cargo, legs[..done]))
 
     if not leg.is_clear() { break }
@@ -242,6 +244,16 @@ pub fn estimate(cargo: [Load], legs: [Survey]) -> Estimate {
 
 pub spec fn hours_over(legs: [Survey]) -> Int {
   legs.sum(leg => chart.hours_between(leg.from, leg.to))
+}
+
+// The cost of the fuel that she buys after each of the first `sailed` legs.
+pub spec fn top_ups_over(legs: [Survey], sailed: Int) -> Int {
+  if sailed <= 0 { return 0 }
+  earlier = top_ups_over(legs, sailed - 1)
+  if sailed >= legs.size { return earlier }
+  arrival = legs[sailed - 1].conditions.get(1) else return earlier
+  departure = legs[sailed].conditions.get(0) else return earlier
+  earlier + (departure.fuel - arrival.fuel) * legs[sailed - 1].to.fuel_price
 }
 
 pub spec fn cargo_after(cargo: [Load], legs: [Survey]) -> [Load] {

@@ -245,7 +245,7 @@ pub fn State.accept(edit self, tx: Tx, offer_id: Str, stowage: Stowage) -> Ship 
 
 pub fn State.put_ashore(edit self, tx: Tx, id: Str) -> Ship {
   var ship = @ships.get(tx.user_id) else fail no_ship()
-  @unloadings.insert((tx.user_id, id), ship.put_ashore(id, tx.now))
+  @record(tx.user_id, [ship.put_ashore(id, tx.now)])
   @ships.put(tx.user_id, ship)
   ship
 }

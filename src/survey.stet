@@ -159,6 +159,12 @@ pub fn forecast(aboard: Lading, top_up: Fuel, from: Port, route: Route) -> List<
     }
   }
 
+  claim if succeeds {
+    every at, leg in result {
+      starts_with_fuel(leg, aboard_after(aboard, top_up, from, route, at).fuel)
+    }
+  }
+
   claim if succeeds and result.all(leg => leg.is_clear()) { result.size == route.size }
 
   check_route(from, route)
@@ -166,8 +172,12 @@ pub fn forecast(aboard: Lading, top_up: Fuel, from: Port, route: Route) -> List<
   for done, next in route {
     invariant surveys.size == done and port == port_after(from, route, done)
     invariant identical(left_aboard, aboard_after(aboard, top_up, from, route, done))
+    invariant every at, earlier in surveys {
+      starts_with_fuel(earlier, aboard_after(aboard, top_up, from, route, at).fuel)
+    }
 
     leg = of_leg(left_aboard, port, next)
+    prove starts_with_fuel(leg, left_aboard.fuel)
     surveys.push(leg)
     if not leg.is_clear() { break }
     left_aboard = left_aboard.after_burning(fuel_needed(port, next)).without_cargo_for(next)
@@ -176,6 +186,17 @@ pub fn forecast(aboard: Lading, top_up: Fuel, from: Port, route: Route) -> List<
   }
 
   surveys
+}
+
+// The survey has her leave with this fuel, and if it's clear, arrive with what the leg leaves of
+// it.
+pub spec fn starts_with_fuel(leg: Survey, fuel: Int) -> Bool {
+  leg.conditions.size > 0
+    and leg.conditions[0].fuel == fuel
+    and if leg.is_clear() {
+      leg.conditions.size > 1
+        and leg.conditions[1].fuel == fuel - 2 * chart.hours_between(leg.from, leg.to)
+    }
 }
 
 // Every leg goes to another port.
