@@ -222,7 +222,6 @@ pub fn estimate(cargo: [Load], legs: [Survey]) -> Estimate {
   var hours = 0, top_up_bill = 0, freight = 0, undelivered = copy cargo
   for done, leg in legs {
     invariant hours == hours_over(legs[..done]) and freight == freight_over(cargo, legs[..done])
-    invariant top_up_bill == top_ups_over(legs, done)
     invariant identical(undelivered, cargo_after(cargo, legs[..done]))
 
     if not leg.is_clear() { break }

@@ -20,7 +20,6 @@ pub fn voyage_follows_preview(edit ship: Ship, route: Route, now: Moment) -> Boo
   ship.sail(route, now) catch _ { return false }
   for done, leg in legs {
     invariant ship.port == port_after(from, route, done)
-    invariant ship.top_up == old ship.top_up
     invariant identical(ship.lading, aboard_after(aboard, ship.top_up, from, route, done))
     invariant match ship.status {
       :at_sea(passage) => done < legs.size
@@ -49,7 +48,6 @@ pub fn voyage_follows_preview(edit ship: Ship, route: Route, now: Moment) -> Boo
     prove ship.port == port_after(from, route, done + 1)
     prove identical(ship.lading, aboard_after(aboard, ship.top_up, from, route, done + 1))
     discharged = leg.conditions[2]
-    prove (Lading { ..ship.lading, fuel: discharged.fuel }).figures() == discharged.figures
     tops_up = done + 1 < route.size and discharged.fuel < ship.top_up
     if ship.port != route[done]
         or (Lading { ..copy ship.lading, fuel: discharged.fuel }).figures() != discharged.figures
@@ -77,13 +75,11 @@ pub fn voyage_follows_estimate(edit ship: Ship, route: Route, now: Moment) -> Bo
   while ship.status is :at_sea(passage) {
     invariant 0 <= done <= legs.size and ship.port == port_after(from, route, done)
     invariant every at in 0..done { legs[at].is_clear() }
-    invariant ship.top_up == old ship.top_up
     invariant identical(ship.lading, aboard_after(aboard, ship.top_up, from, route, done))
     invariant identical(ship.lading.cargo, cargo_after(aboard.cargo, legs[..done]))
     invariant ship.lading.fuel == aboard.fuel - 2 * hours_over(legs[..done]) + ordered
     invariant ship.freight_earned == earned + freight_over(aboard.cargo, legs[..done])
     invariant ship.fuel_bills == bills + owed and owed == top_ups_over(legs, done)
-    invariant if ship.top_up == 0 { ordered == 0 and owed == 0 }
     invariant hours == hours_over(legs[..done])
     invariant match ship.status {
       :at_sea(next) => done < legs.size

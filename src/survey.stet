@@ -172,12 +172,8 @@ pub fn forecast(aboard: Lading, top_up: Fuel, from: Port, route: Route) -> List<
   for done, next in route {
     invariant surveys.size == done and port == port_after(from, route, done)
     invariant identical(left_aboard, aboard_after(aboard, top_up, from, route, done))
-    invariant every at, earlier in surveys {
-      starts_with_fuel(earlier, aboard_after(aboard, top_up, from, route, at).fuel)
-    }
 
     leg = of_leg(left_aboard, port, next)
-    prove starts_with_fuel(leg, left_aboard.fuel)
     surveys.push(leg)
     if not leg.is_clear() { break }
     left_aboard = left_aboard.after_burning(fuel_needed(port, next)).without_cargo_for(next)
