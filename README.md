@@ -28,8 +28,8 @@ allow four times what the accounts, ships and records take. They also get 507 if
 and nothing limits the keys of all accounts together, so give it enough. A flood of 400 accounts
 takes about 1 GB.
 
-A game from a build that kept its keys in memory opens as it is. That build can't open it again, so
-copy `DATA` first if you may want to go back.
+A game from a build that had no standing orders, or kept its keys in memory, opens as it is. That
+build can't open it again, so copy `DATA` first if you may want to go back.
 
 ## A first voyage
 
@@ -85,8 +85,9 @@ that port's cargo is off. She sails only if she has the fuel, and all three are 
 | `POST /ship/cargo/ID/unload` | | Puts a load ashore here, unpaid |
 | `PUT /ship/ballast` | `{"tanks": {TANK: tons}}` | Sets every tank. One that's left out is emptied |
 | `PUT /ship/fuel` | `{"tons"}` | Buys fuel up to that level, at most 450 t. She burns 2 t an hour |
+| `PUT /ship/top-up` | `{"tons"}` | Leaves a standing order to buy fuel up to that level along her routes. 0 cancels it |
 | `GET /ship/survey?call=PORT&call=PORT` | | Surveys a route without sailing, as far as she'd get |
-| `POST /ship/sail` | `{"calls": [PORT]}` | Sails to up to 20 ports in turn, until a survey holds her. Full tanks last four legs at most |
+| `POST /ship/sail` | `{"calls": [PORT]}` | Sails to up to 20 ports in turn, until a survey holds her. With no top-up, full tanks last four legs at most |
 | `POST /ship/trial` | A plan | Shows what the plan would come to, and changes nothing |
 | `POST /ship/plan` | A plan | Carries it out, whole or not at all |
 | `GET /ship/unloadings?limit=50&from=NEXT` | | Every load that has come off, and what it paid |
@@ -94,6 +95,23 @@ that port's cargo is off. She sails only if she has the fuel, and all three are 
 A refusal is `{"error": code, "message": text}`. Send an `idempotency-key` header to retry a write.
 For a day, a retry of an order gets the first reply and changes nothing. You can use 1,000 keys a
 day. After that a new key gets 429, and writes without one still work.
+
+## A standing order for fuel
+
+    api /ship/top-up -X PUT --json '{"tons": 300}' | jq .top_up_tons
+
+At each call that has another leg after it, that port's cargo comes off, and she then buys fuel up to
+this level. It's bought on account at that port's price, goes into `fuel_bills`, and takes no time.
+She buys none if she already has that much, and no more even if the next leg needs it. The order
+buys nothing where you order her to sail from, or at her last call.
+
+The level is a whole number from 0 to 450. You can give it in port or while she's held, and doing so
+buys nothing and doesn't release her. It stands from voyage to voyage until you replace it, and 0
+cancels it. The ship shows it as `top_up_tons`, which is left out when there's none.
+
+Her next leg is surveyed with the new fuel aboard. Fuel lies aft, so a large top-up can itself get
+her held, and it can't be sold back. Previews, trials and plans all count on the order, so try the
+route first.
 
 ## Loading plans
 
@@ -110,7 +128,8 @@ nothing, and `"ballast": {}` empties every tank.
 A trial gives the `ship` as she'd lie once the work in port was done. With `calls`, it also gives
 her `survey` for them, and an `estimate` of the legs that are cleared: their `hours`,
 `fuel_burned_tons` and `freight`, and the loads left `undelivered`. Its `fuel_bill` is for all the
-fuel that the plan buys. A trial reserves no offer, and ignores a retry key.
+fuel that the plan buys, here and by her standing order, up to and including a call where she'd be
+held. A trial reserves no offer, and ignores a retry key.
 
 Carried out without `calls`, a plan may leave her outside the limits, and a ship that's held stays
 held. With `calls` she also sails, but only if every leg would be cleared. Otherwise it gets 409
@@ -146,7 +165,13 @@ would give, and the message has the ID of a load that's to blame.
   holds have the room. Each load goes where the order says, and the others stay where they are.
 - A load comes aboard on the terms of today's offer at her port. Any load can be put ashore in port.
 - In port, she takes any ballast that her tanks can hold, and any more fuel, at the port's price.
-  Only buying fuel changes her bills, and only buying or burning it changes her fuel.
+  Only that order and arriving change her fuel or her bills, apart from what she burns at sea.
+- Each ton of fuel that comes aboard is billed once, at the price of the port where she takes it,
+  and nothing else is billed.
+- On arrival she buys just enough to reach her standing order's level, and none at her last call.
+  Ordering her to sail buys none.
+- A new ship has no standing order. She takes one exactly when she isn't at sea, and that changes
+  nothing else. No other order or arrival changes it.
 
 **Proved, of plans:**
 - Carried out at the moment of its trial, a plan saves just the trial's ship and records. With
@@ -155,13 +180,16 @@ would give, and the message has the ID of a load that's to blame.
   nothing then changes. The compiler checks that the route of a trial saves nothing.
 - Just the loads in `unload` get records. Those in `accept` come last in her cargo, in the order
   listed and stowed as it says, and a new load has the terms of today's offer at her port.
-- A trial's ship has the ballast and fuel that were asked for, and her old status. Its fuel bill is
-  what her bills rise by, at the port's price, and its surveys are her preview of those calls.
+- A trial's ship has the ballast and fuel that were asked for, and her old status and standing
+  order. Its bill for that fuel is what her bills rise by, at the port's price, and its surveys are
+  her preview of those calls.
 - Sailing as far as she gets takes the estimate's hours on the chart and its fuel, pays its freight,
-  and leaves just its undelivered loads aboard.
+  and leaves just its undelivered loads aboard. On the way, her bills rise by just what the estimate
+  allows for top-ups, which is nothing if she has no standing order.
 
 Which plans a trial refuses, and that a plan leaves the loads that stay aboard where it says, are
-only tested, against the same orders given one at a time.
+only tested, against the same orders given one at a time. That the reply's `fuel_bill` adds the
+bill in port to the top-ups is only tested too.
 
 **Proved, of every route and every background job.** The store also checks these on every change,
 and saves nothing that breaks one:
