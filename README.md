@@ -164,10 +164,10 @@ would give, and the message has the ID of a load that's to blame.
 - In port, she takes a load or restows her cargo exactly when the order places every ton and the
   holds have the room. Each load goes where the order says, and the others stay where they are.
 - A load comes aboard on the terms of today's offer at her port. Any load can be put ashore in port.
-- In port, she takes any ballast that her tanks can hold, and any more fuel, at the port's price.
-  Only that order and arriving change her fuel or her bills, apart from what she burns at sea.
-- Each ton of fuel that comes aboard is billed once, at the price of the port where she takes it,
-  and nothing else is billed.
+- In port, she takes any ballast or further fuel that her tanks can hold. She gets fuel only when
+  you buy it, or by her standing order as she arrives.
+- After her launch, each ton of fuel that comes aboard is billed once, at the price of the port
+  where she takes it, and nothing else is billed.
 - On arrival she buys just enough to reach her standing order's level, and none at her last call.
   Ordering her to sail buys none.
 - A new ship has no standing order. She takes one exactly when she isn't at sea, and that changes
@@ -181,15 +181,12 @@ would give, and the message has the ID of a load that's to blame.
 - Just the loads in `unload` get records. Those in `accept` come last in her cargo, in the order
   listed and stowed as it says, and a new load has the terms of today's offer at her port.
 - A trial's ship has the ballast and fuel that were asked for, and her old status and standing
-  order. Its bill for that fuel is what her bills rise by, at the port's price, and its surveys are
-  her preview of those calls.
-- Sailing as far as she gets takes the estimate's hours on the chart and its fuel, pays its freight,
-  and leaves just its undelivered loads aboard. On the way, her bills rise by just what the estimate
-  allows for top-ups, which is nothing if she has no standing order.
+  order. The fuel is billed at the port's price, and its surveys are those of a preview.
+- An estimate is right for the voyage as far as she gets: its hours, the fuel burned, the freight,
+  the loads left aboard, and the cost of her top-ups, which is nothing with no standing order.
 
-Which plans a trial refuses, and that a plan leaves the loads that stay aboard where it says, are
-only tested, against the same orders given one at a time. That the reply's `fuel_bill` adds the
-bill in port to the top-ups is only tested too.
+Three things about plans are only tested: which ones a trial refuses, where the loads that were
+already aboard end up, and that the reply's `fuel_bill` adds the fuel bought in port to the top-ups.
 
 **Proved, of every route and every background job.** The store also checks these on every change,
 and saves nothing that breaks one:
@@ -200,31 +197,40 @@ and saves nothing that breaks one:
 - A ship and her records are removed only once her player's account is gone. The compiler checks
   that only the handler of `DELETE /me` can remove an account.
 
-**Proved, of privacy:** another player's ship, records and kept replies make no difference to the
-ship, the offers, the trial or the kept reply that you're given, or to a refusal of the first three.
-Your previews use only that ship.
+**Proved, of privacy:** another player's ship, records and kept replies make no difference to what
+you get when you ask for your ship, your offers or a trial, even if it's a refusal. Nor do they
+change the reply that's kept for your retry. A preview uses only your own ship.
 
 **Where the proofs stop:**
+- What each order and each arrival does to her is proved. That the routes, and the job that brings
+  ships in, do nothing else to her is only tested. So a slip there could buy fuel that you didn't
+  order: the store's rules guard her cargo, freight and clearance, but not her fuel bills or
+  standing order.
+- The proofs don't cover signing in, reading a request or writing a reply, or that a route acts for
+  the player who called it.
 - The limits are as src/seaworthy.stet states them, and the spaces as src/plans.stet does. The
-  chart's hours and depths, and the holds' volumes, are taken as given.
-- They cover calls that return, and take the store's word for its tables.
+  chart's hours, depths and fuel prices, the holds' volumes, and the room that each kind of cargo
+  takes are taken as given.
+- The proofs cover only work that runs to its end, and trust the store to keep what it's given.
 - The rules about cargo end when the account is deleted. That no other route is given the handler
   of `DELETE /me` isn't proved, and is tested only for logging out.
 - The store's rules don't stop a change from swapping a ship that has never carried anything for a
   new one. No route does.
 - Restowing, that no load is accepted twice, and that the freight matches the records are proved for
   data that this program saved, starting from an empty store.
-- They don't cover signing in, reading a request or writing a reply, or that a handler passes on
-  the caller and the order that it was given.
 
 **Only checked,** on every change: a ship at sea doesn't change until she's due, so she never
 arrives early. The job that deletes a leaver's rows checks that the account is gone.
 
-**Only tested:** that the formulas are those of a floating box, against a model that adds up thin
-slices; the figures that are shown, beyond which side of a limit they're on; the chart and the
-handbook; what's on offer, and that an open offer is found when you ask for it; that ships are
-brought in when they're due; what the replies say; how a plan is read; that the list of unloadings and the replies to
-writes tell nothing of another player; the limit on idempotency keys; that a retry gets the first
-reply and is carried out once; that a flood of keys leaves the game open; that a deleted account's
-rows are erased; that an older saved game opens; and that play survives races, crashes and a failing
-disk. test/flood.stet is a small flood, and `slow/flood.sh` runs it with 400 accounts.
+**Only tested:**
+- That the formulas are those of a floating box, against a model that adds up thin slices.
+- The exact figures that are shown. Which side of a limit each is on is proved.
+- The chart, the handbook, what's on offer, and that an open offer is found when you ask for it.
+- That ships are brought in when they're due.
+- How a plan is read, and what the replies say.
+- That the list of unloadings and the replies to writes tell nothing of another player.
+- That a retry gets the first reply and is carried out once, and the daily limit on retry keys.
+- That a flood of keys leaves the game open. test/flood.stet is a small flood, and `slow/flood.sh`
+  runs it with 400 accounts.
+- That a deleted account's rows are erased, and that an older saved game opens.
+- That play survives races, crashes and a failing disk.
