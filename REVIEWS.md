@@ -56,3 +56,66 @@ All of it was on the built server, with its clock shifted from outside for the v
   refused to start.
 
 Not tried: a full disk, and slow/flood.sh.
+
+## 2027-01-09, a second review, of a3b5a90
+
+The code is as it was, so the bug above is still open. This review looked where that one didn't:
+memory, a full disk, the clock, and years of play. It found one more bug, which loses nothing.
+
+### Bug: with 48M or 64M, a flood of retry keys keeps others from joining and logging in
+
+**Input.** Start the server with `STET_MEMORY=48M`, on a disk with plenty of room.
+1. Make 1,000 accounts, each with a ship and the day's ten smallest loads. A restart after 500 saves
+   waiting for the limit on joining. The log's next start gives 10 MB in use, so this is within
+   README.md's "allow four times what the accounts, ships and records take".
+2. Have 400 of them, 12 at a time, each send `PUT /ship/fuel {"tons": 300}` 1,000 times, with a new
+   `idempotency-key` each time. That takes two or three minutes.
+3. About once a second meanwhile, have another player log in, and a newcomer join.
+
+**The right answer** is 200 to all of it. Rule 7 in NOTES.md says that while the disk has room,
+nobody's retry keys can keep me from joining, logging in or commanding my ship. README.md says that
+48M works.
+
+**What it did:** logins and joins got 503, on and off through the flood. Some of the flood's own
+orders got 503 or 507, though they were within their 1,000 keys.
+
+| Memory | Accounts | Tries where the login or the join got 503 | Of the 400,000 orders |
+|-|-|-|-|
+| 48M | 1,000 | 27 of 89 | 441 got 507, 211 got 503, and 3 got no reply |
+| 48M, again | 1,000 | 22 of 72 | 42 got 507, and 69 got 503 |
+| 48M | 402 | 5 of 86 | 5 got 503 |
+| 64M | 1,500, which take 12 MB | 17 of 80 | All got 200 |
+| 48M, with no keys sent | 1,000 | None of 41 | All got 200 |
+
+A bystander's own orders always got 200, and all was well within seconds of the flood's end. Nothing
+failed at 128M with 2,700 accounts, or at 256M with 6,000 accounts and a million keys.
+slow/flood.sh passes.
+
+### For the owner to decide
+
+- **Accounts alone can close the game.** NOTES.md lets anyone make any number, and they never expire.
+  At 256M, about 23,300 with ten loads each got newcomers 503, and one address can make those in 39
+  hours. At 48M it took 3,500, or six hours, and players couldn't log in either. That was still so a
+  minute later, and a restart lets only a few more in. Those who were signed in could play on.
+  README.md tells only of 507 for writes. Should idle accounts expire, or their number be limited?
+- **A disk that keys have filled may stay full after they expire.** With the clock put on by four
+  days, orders still got 507 two minutes later, until the disk was given more room. In one run of
+  two, 5 of 20 ships also stayed at sea until then. `/healthz` gave 200 with the disk full. The full
+  disk was simulated, and only roughly, so try a real one before acting on this.
+
+### What was tried, and held
+
+All of it was on the built server, with its clock shifted and its disk writes refused from outside.
+
+- **A full disk:** no order that got 507 took effect, and retries got their first replies, also
+  after a kill. Once there was room, every ship ended with the right freight and fuel bills.
+- **Three years of one player,** at 48M: 16,500 records, each listed once at either page size, and
+  all erased from the files after the account was deleted. README.md's first voyage was cleared on
+  each of those 1,100 days.
+- **A ship with 122 loads,** each in every hold, at 48M: restows, trials, plans and retries, and
+  plans near the largest body from 64 callers at once. Also 60 joins, and 60 logins, at once.
+- **The daily limit on keys,** over several days, with retries in a key's last minutes, quoted keys,
+  and a key on `DELETE /me`. An expired key's place is free within about ten seconds.
+- **The clock set back** by 48 hours at sea, and by 30 after an arrival: the load was paid for once.
+- **A plan against each order's own route,** on content types, malformed stowage and ballast, and
+  repeated names. Only a gzipped body differed, with 400 in place of 415.
