@@ -8,94 +8,16 @@ import settings
 import tasks
 import web
 import ./helpers/built
+import ./helpers/players {
+  Offer, Order, Ship, acceptance, captain, expect_status, fuel, list_to_port, sign_in,
+  smallest_offer, spread, take_loads,
+}
 
-data Login is Json { name: Text, password: Text }
-data Joined is Json { token: Text }
-data Offer is Json { id: Text, tons: Int, volume_m3: F64 }
-data Offers is Json { offers: List<Offer> }
-data Acceptance is Json { offer: Text, stowage: Map<Text, Int> }
 data StowagePlan is Json { loads: Map<Text, Map<Text, Int>> }
-data Ship is Json { cargo: List<Offer>, balance: Int }
-
-data Order { method: Text, path: Url, body: Text, key: Text? = none }
-
-fn fuel(tons: Int, take key: Text?) -> Order {
-  Order { method: "PUT", path: "/ship/fuel", body: "\{\"tons\":{tons}}", key }
-}
-
-fn send(api: web.Client, order: Order) -> web.Response {
-  var headers = List<(Str, Str)>()
-  if order.key is some(key) { headers.push(("idempotency-key", key)) }
-  body: web.Body = :bytes("application/json", order.body)
-  sent = api.send(order.path, web.Request { method: order.method, headers, body, timeout: 60s })
-  :response(response) = sent else panic("{order.path} got no reply: {sent.describe()}")
-  response
-}
-
-fn expect_status(api: web.Client, order: Order, status: Int) -> web.Response {
-  response = send(api, order)
-  if response.status != status {
-    panic("{order.path} got {response.status}, not {status}: {response.lossy_text()}")
-  }
-
-  response
-}
 
 fn expect_first_reply(api: web.Client, order: Order, first: web.Response) {
   if expect_status(api, order, first.status).body != first.body {
     panic("a retry of {order.path} didn't get the first reply")
-  }
-}
-
-// Joins or logs in.
-fn sign_in(url: Url, path: Url, name: Str, take key: Text? = none) -> web.Client {
-  var api = web.Client { site: web.site(url) }
-  body = json.encode(Login { name, password: "a long password" })
-  joined = expect_status(api, Order { method: "POST", path, body, key }, 200).parse_json<Joined>()
-  api.auth = web.bearer_from_secret(copy joined.token, url)
-  api
-}
-
-fn captain(url: Url, name: Str, take key: Text? = none) -> web.Client {
-  api = sign_in(url, "/join", name, copy key)
-  _ = expect_status(
-    api,
-    Order { method: "POST", path: "/ship", body: `{"name":"Lucky"}`, key },
-    201,
-  )
-  api
-}
-
-fn smallest_offer(api: web.Client) -> Offer {
-  api.get_json<Offers>("/offers").offers.min_by(it => it.volume_m3) else panic("there's no offer")
-}
-
-// Shares a load between all twelve holds, by their sizes.
-fn spread(tons: Int) -> Map<Text, Int> {
-  var stowage = Map<Text, Int>()
-  for number in 1..=4 {
-    stowage["upper_{number}"] = tons * 9 / 76
-    for side in ["port", "starboard"] { stowage["lower_{number}_{side}"] = tons * 5 / 76 }
-  }
-
-  odd_tons = tons - stowage.values().sum()
-  stowage.get_or_insert("upper_2", 0) += odd_tons
-  stowage
-}
-
-fn acceptance(offer: Offer, take key: Text? = none) -> Order {
-  body = json.encode(Acceptance { offer: offer.id, stowage: spread(offer.tons) })
-  Order { method: "POST", path: "/ship/cargo", body, key }
-}
-
-// Takes the ten smallest loads, or on a day of bulky offers as many as fit.
-fn take_loads(api: web.Client) {
-  var volume = 0.0
-  for _ in 0..10 {
-    offer = smallest_offer(api)
-    volume += offer.volume_m3
-    if volume > 9000.0 { return }
-    _ = expect_status(api, acceptance(offer), 201)
   }
 }
 
@@ -112,12 +34,6 @@ fn drawn_order(edit rng: random.Rng, cargo: [Offer], number: Int) -> Order {
       Order { method: "PUT", path: "/ship/stowage", body: json.encode(StowagePlan { loads }), key }
     }
   }
-}
-
-fn list_to_port(fore_peak: Int) -> Text {
-  var tanks = json.object().put("fore_peak", fore_peak)
-  for number in 1..=4 { tanks = tanks.put("bottom_{number}_port", 246) }
-  json.object().object("tanks", tanks).finish()
 }
 
 // Uses all of an account's keys, and retries each.
