@@ -11,3 +11,14 @@ pub fn start(options: exec.Start = exec.Start { error: :inherit }) -> exec.Child
   if Exec.stream(server, :output)?.next() is none { panic("the server didn't start") }
   server
 }
+
+// With this limit on its memory. It takes each caller's address from x-forwarded-for.
+pub fn with_memory(memory: Setting) -> exec.Start {
+  exec.Start {
+    settings: [
+      exec.EnvVar { name: "STET_MEMORY", value: memory },
+      exec.EnvVar { name: "STET_BEHIND_PROXY", value: "http" },
+      exec.EnvVar { name: "HOSTS", value: "127.0.0.1" },
+    ],
+  }
+}

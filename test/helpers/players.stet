@@ -15,8 +15,10 @@ pub fn fuel(tons: Int, take key: Text?) -> Order {
   Order { method: "PUT", path: "/ship/fuel", body: "\{\"tons\":{tons}}", key }
 }
 
+// Each request is from an address of its own, since one address may join only 600 times an hour.
 pub fn send(api: web.Client, order: Order) -> web.Response {
-  var headers = List<(Str, Str)>()
+  address = "10.{Random.below(256)}.{Random.below(256)}.1"
+  var headers: List<(Str, Str)> = [("x-forwarded-for", address)]
   if order.key is some(key) { headers.push(("idempotency-key", key)) }
   body: web.Body = :bytes("application/json", order.body)
   sent = api.send(order.path, web.Request { method: order.method, headers, body, timeout: 60s })
@@ -33,22 +35,32 @@ pub fn expect_status(api: web.Client, order: Order, status: Int) -> web.Response
   response
 }
 
+// A request to join or to log in.
+pub fn entry(path: Url, name: Str, take key: Text? = none) -> Order {
+  Order { method: "POST", path, body: json.encode(Login { name, password: "a long password" }), key }
+}
+
+pub fn stranger(url: Url) -> web.Client { web.Client { site: web.site(url) } }
+
+pub fn signed_in(url: Url, reply: web.Response) -> web.Client {
+  var api = stranger(url)
+  api.auth = web.bearer_from_secret(reply.parse_json<Joined>().token, url)
+  api
+}
+
 // Joins or logs in.
 pub fn sign_in(url: Url, path: Url, name: Str, take key: Text? = none) -> web.Client {
-  var api = web.Client { site: web.site(url) }
-  body = json.encode(Login { name, password: "a long password" })
-  joined = expect_status(api, Order { method: "POST", path, body, key }, 200).parse_json<Joined>()
-  api.auth = web.bearer_from_secret(copy joined.token, url)
-  api
+  signed_in(url, expect_status(stranger(url), entry(path, name, key), 200))
+}
+
+pub fn launch(api: web.Client, take key: Text? = none) {
+  order = Order { method: "POST", path: "/ship", body: `{"name":"Lucky"}`, key }
+  _ = expect_status(api, order, 201)
 }
 
 pub fn captain(url: Url, name: Str, take key: Text? = none) -> web.Client {
   api = sign_in(url, "/join", name, copy key)
-  _ = expect_status(
-    api,
-    Order { method: "POST", path: "/ship", body: `{"name":"Lucky"}`, key },
-    201,
-  )
+  launch(api, key)
   api
 }
 
