@@ -1,10 +1,7 @@
 # Notes
 
 ## Open questions
-- Should a top-up stop short where the full amount would put her outside the limits? The ticket has
-  her buy up to the level and go on, but fuel lies aft: with over 387 t, an empty ship with no
-  ballast is too far down by the stern. Rule 1 comes first, so she buys all that was ordered, is
-  surveyed with it aboard, and is held. A preview or a trial shows that beforehand.
+None.
 
 ## Rules that must always hold
 1. My ship never gets permission to sail outside the limits for depth, stability or bending: at
@@ -32,6 +29,7 @@
 - Fuel is bought on account, so a balance can be negative and nobody is stranded. It can't be sold
   or pumped out. She needs no reserve, and may arrive with none.
 - A route that outlasts her fuel, with what any standing order adds, ends with her held.
+- If a top-up puts her outside the limits, she still buys all that was ordered, and is held.
 - Previews, trials and plans count on her standing order. To keep rule 11, an estimate's `fuel_bill`
   includes what that order would buy, also at a call where she'd then be held.
 - A standing order with a bad body gets its 400 ahead of `at_sea` and `no_ship`, as other orders do.
