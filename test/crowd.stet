@@ -2,9 +2,9 @@
 import exec
 import settings
 import ./helpers/built
-import ./helpers/crowds { fill, try_to_join }
+import ./helpers/crowds { expect_all_can_play, fill, try_to_join }
 import ./helpers/players {
-  Order, captain, entry, expect_status, fuel, launch, sign_in, stranger, take_loads,
+  captain, entry, expect_status, fuel, launch, leaving, sailing, sign_in, stranger, take_loads,
 }
 
 fn restart(take server: exec.Child, memory: Setting) -> exec.Child {
@@ -13,11 +13,11 @@ fn restart(take server: exec.Child, memory: Setting) -> exec.Child {
 }
 
 // The join is refused, and makes no account.
-fn expect_full(url: Url) {
-  if try_to_join(url, "late") is not none { panic("a full game took a newcomer") }
-  late = expect_status(stranger(url), entry("/login", "late"), 401)
+fn expect_full(url: Url, name: Str) {
+  if try_to_join(url, name) is not none { panic("a full game took a newcomer") }
+  refused = expect_status(stranger(url), entry("/login", name), 401)
   unknown = expect_status(stranger(url), entry("/login", "unknown"), 401)
-  if late.body != unknown.body { panic("a refused name isn't like any unknown name") }
+  if refused.body != unknown.body { panic("a refused name isn't like any unknown name") }
 }
 
 fn main() {
@@ -27,21 +27,32 @@ fn main() {
   _ = sign_in(url, "/join", "bo")
   crowd = fill(url, "crowd")
   if crowd.size < 2000 { panic("128M admitted only {crowd.size}") }
-  expect_full(url)
+  expect_full(url, "late")
 
   ann = sign_in(url, "/login", "ann")
   _ = expect_status(ann, fuel(310, none), 200)
-  sail = Order { method: "POST", path: "/ship/sail", body: `{"calls":["cinder_quay"]}` }
-  _ = expect_status(ann, sail, 200)
+  _ = expect_status(ann, sailing, 200)
   launch(sign_in(url, "/login", "bo"))
+  expect_all_can_play(url, crowd)
+
+  // A leaver makes room for just one of those who race for it.
+  _ = expect_status(sign_in(url, "/login", crowd[0]), leaving, 204)
+  if fill(url, "racer").size != 1 { panic("a leaver's place wasn't taken once") }
 
   server = restart(server, "128M")
-  expect_full(url)
+  expect_full(url, "late")
   for name in ["ann", "bo"] { _ = sign_in(url, "/login", name) }
 
   server = restart(server, "256M")
   _ = captain(url, "late")
   later = fill(url, "later")
   if crowd.size + later.size < 5000 { panic("256M admitted only {crowd.size + later.size}") }
+  expect_full(url, "last")
+  expect_all_can_play(url, later.last_items(100))
+
+  // A game that's past the limit keeps all of its players.
+  server = restart(server, "128M")
+  expect_full(url, "last")
+  expect_all_can_play(url, crowd.last_items(100) + later.last_items(100))
   _ = exec.stop(server, :term, 10s)
 }

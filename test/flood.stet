@@ -9,7 +9,7 @@ import tasks
 import web
 import ./helpers/built
 import ./helpers/players {
-  Offer, Order, Ship, acceptance, captain, expect_status, fuel, list_to_port, sign_in,
+  Offer, Order, Ship, acceptance, captain, expect_status, fuel, list_to_port, sailing, sign_in,
   smallest_offer, spread, take_loads,
 }
 
@@ -28,7 +28,7 @@ fn drawn_order(edit rng: random.Rng, cargo: [Offer], number: Int) -> Order {
   match rng.below(4) {
     0 => fuel(300, key)
     1 => Order { method: "PUT", path: "/ship/ballast", body: list_to_port(rng.below(600)), key }
-    2 => Order { method: "POST", path: "/ship/sail", body: `{"calls":["tern_shoals"]}`, key }
+    2 => Order { ..sailing, key }
     else => {
       loads = Map.of(cargo[..rng.below(cargo.size + 1)], load => (copy load.id, spread(load.tons)))
       Order { method: "PUT", path: "/ship/stowage", body: json.encode(StowagePlan { loads }), key }

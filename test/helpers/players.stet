@@ -15,6 +15,9 @@ pub fn fuel(tons: Int, take key: Text?) -> Order {
   Order { method: "PUT", path: "/ship/fuel", body: "\{\"tons\":{tons}}", key }
 }
 
+pub const sailing = Order { method: "POST", path: "/ship/sail", body: `{"calls":["tern_shoals"]}` }
+pub const leaving = Order { method: "DELETE", path: "/me", body: "" }
+
 // Each request is from an address of its own, since one address may join only 600 times an hour.
 pub fn send(api: web.Client, order: Order) -> web.Response {
   address = "10.{Random.below(256)}.{Random.below(256)}.1"
@@ -37,7 +40,12 @@ pub fn expect_status(api: web.Client, order: Order, status: Int) -> web.Response
 
 // A request to join or to log in.
 pub fn entry(path: Url, name: Str, take key: Text? = none) -> Order {
-  Order { method: "POST", path, body: json.encode(Login { name, password: "a long password" }), key }
+  Order {
+    method: "POST",
+    path,
+    body: json.encode(Login { name, password: "a long password" }),
+    key,
+  }
 }
 
 pub fn stranger(url: Url) -> web.Client { web.Client { site: web.site(url) } }
