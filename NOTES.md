@@ -20,9 +20,11 @@ None.
     surveys, freight and fuel bill that the trial showed.
 12. She buys only the fuel that I've ordered, and I'm billed once for each ton, at the price of the
     port where she took it.
+13. However many accounts others make, I can still log in and command my ship.
 
 ## Other rules
-- Anyone may make any number of accounts, with no invitation. One address can make 600 an hour.
+- Anyone may make accounts, with no invitation, until the game is full. They never expire.
+- A join with a name that's taken, or a bad name or password, gets that refusal ahead of `game_full`.
 - Whoever runs the game has to give it enough disk. No limit keeps retry keys from filling it.
 - The hull, limits, chart and prices are settled.
 - A ship starts at Saltwick with 300 t of free fuel and no money. Money is in whole crowns.

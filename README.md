@@ -12,6 +12,12 @@ days. Come back to your freight, or to the survey that held you in port.
 It listens on `HOST` and `PORT` (127.0.0.1 and 8080), and keeps its data in `DATA` (data/).
 `STET_MEMORY` limits its memory. 256M has been tried under a flood, and the least that works is 48M.
 
+### How many can play
+
+The game admits 24 accounts for each MB of memory above 44. That's 2,016 at 128M, 5,088 at 256M and
+23,520 at 1G. It's then full, and a join gets 507 `game_full` until someone leaves or you restart it
+with more. Those who have accounts play on, even in a saved game that's past the limit.
+
 ### What grows with use
 
 | What | Where it's kept | How much an account can add |

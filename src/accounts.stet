@@ -1,8 +1,10 @@
 // Signing up, logging in and leaving.
+import error
 import server/account
 import server/http { Anyone, NoLimit, Request, Response, SignedIn }
 import server/members
 import server/verbs { Verbs }
+import ./capacity
 import ./state { database }
 
 pub fn add_routes(edit router: http.Router<Text>) {
@@ -18,7 +20,26 @@ pub fn add_routes(edit router: http.Router<Text>) {
 
 // server/members limits the rate of these two itself.
 fn join(_: Anyone<NoLimit>, request: Request) -> Response {
-  members.sign_up_by_name(request, database)
+  members.sign_up_by_name(request, database) catch refusal {
+    // A full disk has the same code as `max_members`, and another cause.
+    if refusal.code == "full" and refusal.cause is :app { fail game_full() }
+
+    // The library hashes the password first, and a game past its limit may have no memory for that.
+    if refusal.status == 503 and is_full() { fail game_full() }
+    fail refusal
+  }
+}
+
+fn is_full() -> Bool {
+  places = capacity.max_accounts()
+  database.members().list(limit: places).items.size == places
+}
+
+fn game_full() -> error.Error {
+  error.with_client_message(
+    error.new(507, "the game is full, so raise STET_MEMORY to admit more", code: "game_full"),
+    "The game is full, so it can't take new players now.",
+  )
 }
 
 fn log_in(_: Anyone<NoLimit>, request: Request) -> Response {

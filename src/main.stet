@@ -11,6 +11,7 @@ import server/members
 import server/saved_state
 import server/saved_state_disk
 import ./accounts
+import ./capacity
 import ./preview
 import ./routes
 import ./state { database }
@@ -42,8 +43,10 @@ fn main() {
     logged_params: ["id"],  // The log shows each write's :id, so it mustn't be a secret.
   }
 
-  // Each key keeps its reply on the disk, and a reply is the whole ship.
   store_options = saved_state.Options {
+    members: members.Options { max_members: capacity.max_accounts() },
+
+    // Each key keeps its reply on the disk, and a reply is the whole ship.
     idempotency_key_ttl: state.key_lifetime,
     max_idempotency_keys_per_caller: 1000,
   }

@@ -1,5 +1,6 @@
 // These tests run the real server on a simulated network, disk and clock.
 import json
+import runtime
 import tasks
 import time
 import server/access_test { Customer }
@@ -319,6 +320,20 @@ test "a fault that lasts the whole leg is given as one reason" with scenarios {
     forecast = ann.get("/ship/survey?call=cinder_quay")
     expect forecast.text_at("legs.0.conditions.2.findings.0.limit") == "trim"
     expect forecast.int_at("legs.0.reasons.size") == 1
+  })
+}
+
+test "a join that finds no disk or memory isn't told that the game is full" with scenarios {
+  code = each("full", "memory")
+  with_server(() => {
+    if code == "full" {
+      scenarios.set_disk_fault(:full)
+    } else {
+      runtime.simulate_memory_shortage(true)
+    }
+
+    refused = anonymous().post("/join", "name=ann&password=ann+password", :form)
+    expect refused.status() == 507 and refused.text_at("error") == code
   })
 }
 
