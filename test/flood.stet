@@ -9,8 +9,8 @@ import tasks
 import web
 import ./helpers/built
 import ./helpers/players {
-  Offer, Order, Ship, acceptance, captain, expect_status, fuel, list_to_port, sailing, sign_in,
-  smallest_offer, spread, take_loads,
+  Offer, Order, Ship, acceptance, captain, expect_status, fuel, leaving, list_to_port, sailing,
+  sign_in, smallest_offer, spread, take_loads,
 }
 
 data StowagePlan is Json { loads: Map<Text, Map<Text, Int>> }
@@ -58,23 +58,43 @@ fn welcome(url: Url, name: Str, key: Text?) {
   if bought.parse_json<Ship>().balance != -1000 { panic("a newcomer's bill is wrong") }
 }
 
+// Ann logs in and gives an order, and a newcomer joins and leaves.
+fn visit(url: Url) {
+  _ = expect_status(sign_in(url, "/login", "ann"), fuel(300, none), 200)
+  _ = expect_status(captain(url, "visitor"), leaving, 204)
+}
+
+fn keep_visiting(url: Url) {
+  while not tasks.is_canceled() {
+    tasks.uncanceled(forever, () => visit(url)) catch e { panic("a visit failed: {e}") }
+    _ = tasks.sleep(1s)
+  }
+}
+
 fn main() {
   url = settings.url("URL") else panic("URL isn't set")
   accounts = settings.int("ACCOUNTS", min: 1) else 40
   is_fuel_only = settings.has("FUEL_ONLY")
 
   // 48 MB is the least that a store on disk asks for.
-  memory = exec.EnvVar { name: "STET_MEMORY", value: settings.text("MEMORY") else "48M" }
-  options = exec.Start { settings: [memory] }
+  memory = settings.text("MEMORY") else "48M"
+  options = built.with_memory(memory)
   var server = built.start(options)
 
   ann = captain(url, "ann")
   anns_order = acceptance(smallest_offer(ann), "a")
   anns_reply = expect_status(ann, anns_order, 201)
 
-  _ = tasks.map_index(accounts, max_tasks: 8, number => {
-    flood(captain(url, "flood{number}"), number, is_fuel_only)
-  })
+  flooders = tasks.map_index(accounts, max_tasks: 8, number => captain(url, "flood{number}"))
+  _ = tasks.map_index(
+    1000 - accounts,
+    max_tasks: 8,
+    number => take_loads(captain(url, "idle{number}")),
+  )
+  _ = tasks.cancel_when(
+    () => tasks.map_index(accounts, max_tasks: 12, at => flood(flooders[at], at, is_fuel_only)),
+    () => keep_visiting(url),
+  )
 
   welcome(url, "newcomer", none)
   welcome(url, "careful", "a key")
