@@ -1,5 +1,5 @@
 #!/bin/sh
-# Runs test/flood.stet at full size, which takes about ten minutes and 2 GB of disk.
+# Runs test/flood.stet at full size, which takes about half an hour and 5 GB of disk.
 set -e
 cd "$(dirname "$0")/.."
 stet build
@@ -15,6 +15,8 @@ export PROGRAM="$top/tmp/main" URL="http://127.0.0.1:$PORT"
 ACCOUNTS=400 MEMORY=256M FUEL_ONLY=1 "$top/tmp/flood"
 rm -r data
 
-# This one keeps memory about half full, which is when the library would drop replies.
-ACCOUNTS=400 MEMORY=64M "$top/tmp/flood"
+# These keep memory over half full, which is when the library would drop replies.
+ACCOUNTS=400 FUEL_ONLY=1 "$top/tmp/flood"
+rm -r data
+ACCOUNTS=400 HEAVIEST=1 "$top/tmp/flood"
 echo "The game stayed open."

@@ -1,5 +1,6 @@
-// Floods the built server with retry keys, since a scene has no memory limit. ACCOUNTS and MEMORY
-// set the size, which is small here and full in slow/flood.sh. Orders and keys are drawn at random,
+// Floods a full game on the built server with retry keys, since a scene has no memory limit. It has
+// the least memory that the server will start with, unless MEMORY is set. ACCOUNTS is how many
+// flood it, which is few here and many in slow/flood.sh. Orders and keys are drawn at random,
 // unless FUEL_ONLY is set.
 import exec
 import json { Json }
@@ -8,6 +9,7 @@ import settings
 import tasks
 import web
 import ./helpers/built
+import ./helpers/crowds { fill, try_to_join }
 import ./helpers/players {
   Offer, Order, Ship, acceptance, captain, expect_status, fuel, leaving, list_to_port, sailing,
   sign_in, smallest_offer, spread, take_loads,
@@ -51,17 +53,21 @@ fn flood(api: web.Client, seed: Int, is_fuel_only: Bool) {
   _ = expect_status(api, fuel(300, none), 200)
 }
 
-// A newcomer joins, launches a ship and logs in, all with this key or none, and then buys fuel.
+// A newcomer joins, launches a ship and logs in, all with this key or none. They buy fuel, and
+// leave.
 fn welcome(url: Url, name: Str, key: Text?) {
-  _ = captain(url, name, key)
+  newcomer = captain(url, name, key)
   bought = expect_status(sign_in(url, "/login", name, key), fuel(310, "fuel"), 200)
   if bought.parse_json<Ship>().balance != -1000 { panic("a newcomer's bill is wrong") }
+  _ = expect_status(newcomer, leaving, 204)
 }
 
-// Ann logs in and gives an order, and a newcomer joins and leaves.
+// A newcomer takes the last place and another is turned away. Ann plays, and the newcomer leaves.
 fn visit(url: Url) {
+  visitor = captain(url, "visitor")
+  if try_to_join(url, "late") is not none { panic("a full game took a newcomer") }
   _ = expect_status(sign_in(url, "/login", "ann"), fuel(300, none), 200)
-  _ = expect_status(captain(url, "visitor"), leaving, 204)
+  _ = expect_status(visitor, leaving, 204)
 }
 
 fn keep_visiting(url: Url) {
@@ -71,14 +77,23 @@ fn keep_visiting(url: Url) {
   }
 }
 
+fn least_memory() -> Setting {
+  sizes: List<Setting> = ["16M", "32M", "48M", "64M", "80M", "96M", "112M", "127M", "128M"]
+  for size in sizes {
+    server = built.try_to_start(built.with_memory(size)) else continue
+    _ = exec.stop(server, :term, 10s)
+    return size
+  }
+
+  panic("the server needs over 128M")
+}
+
 fn main() {
   url = settings.url("URL") else panic("URL isn't set")
   accounts = settings.int("ACCOUNTS", min: 1) else 40
   is_fuel_only = settings.has("FUEL_ONLY")
 
-  // 48 MB is the least that a store on disk asks for.
-  memory = settings.text("MEMORY") else "48M"
-  options = built.with_memory(memory)
+  options = built.with_memory(settings.text("MEMORY") else least_memory())
   var server = built.start(options)
 
   ann = captain(url, "ann")
@@ -86,11 +101,8 @@ fn main() {
   anns_reply = expect_status(ann, anns_order, 201)
 
   flooders = tasks.map_index(accounts, max_tasks: 8, number => captain(url, "flood{number}"))
-  _ = tasks.map_index(
-    1000 - accounts,
-    max_tasks: 8,
-    number => take_loads(captain(url, "idle{number}")),
-  )
+  crowd = fill(url, "idle")
+  _ = expect_status(sign_in(url, "/login", crowd[0]), leaving, 204)
   _ = tasks.cancel_when(
     () => tasks.map_index(accounts, max_tasks: 12, at => flood(flooders[at], at, is_fuel_only)),
     () => keep_visiting(url),

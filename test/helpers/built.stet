@@ -3,13 +3,18 @@
 import exec
 import settings
 
-// Waits until it says that it's ready.
-pub fn start(options: exec.Start = exec.Start { error: :inherit }) -> exec.Child {
-  program = settings.program("PROGRAM") else panic("PROGRAM isn't set")
+pub fn program() -> exec.Command { settings.program("PROGRAM") else panic("PROGRAM isn't set") }
+
+// Waits until it says that it's ready, and returns none if it exits first.
+pub fn try_to_start(options: exec.Start) -> exec.Child? {
   piped = exec.Start { ..options, output: :pipe, overrides: exec.any_environment() }
-  :started(server) = exec.start(program, piped) else panic("the server didn't start")
-  if Exec.stream(server, :output)?.next() is none { panic("the server didn't start") }
+  :started(server) = exec.start(program(), piped) else panic("the server couldn't be run")
+  if Exec.stream(server, :output)?.next() is none { return none }
   server
+}
+
+pub fn start(options: exec.Start = exec.Start { error: :inherit }) -> exec.Child {
+  try_to_start(options) else panic("the server didn't start")
 }
 
 // With this limit on its memory. It takes each caller's address from x-forwarded-for.
