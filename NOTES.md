@@ -1,7 +1,10 @@
 # Notes
 
 ## Open questions
-None.
+- Should what an account keeps be limited too? Rule 13 holds for any number of accounts, but those
+  that are admitted go on adding records and cargo, which are kept in memory. If all 2,016 at 128M
+  take and land every offer, that's 9 MB a day. For now, whoever runs the game has to add memory
+  as README.md says. Keeping the records on the disk would remove most of that.
 
 ## Rules that must always hold
 1. My ship never gets permission to sail outside the limits for depth, stability or bending: at
@@ -11,8 +14,8 @@ None.
 4. I'm paid the agreed freight exactly once for each load that reaches its port, and for no other.
 5. Nothing aboard changes at sea except the fuel, and she never arrives early.
 6. Nobody else can see or change my ship.
-7. While the disk has room, nobody's retry keys can keep me from joining, logging in or commanding
-   my ship.
+7. While the disk has room, nobody's retry keys can keep me from logging in or commanding my ship,
+   or from joining a game that isn't full.
 8. An order that I retry with its key within a day is carried out once.
 9. My ship, her cargo and her records go only when I delete my account.
 10. A trial changes nothing, and tells me nothing of another player.

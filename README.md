@@ -10,7 +10,8 @@ days. Come back to your freight, or to the survey that held you in port.
     tmp/main
 
 It listens on `HOST` and `PORT` (127.0.0.1 and 8080), and keeps its data in `DATA` (data/).
-`STET_MEMORY` limits its memory. 256M has been tried under a flood, and the least that works is 48M.
+`STET_MEMORY` limits its memory, which is otherwise the container's or the machine's. With less than
+128M it refuses to start, and leaves the saved game as it was.
 
 ### How many can play
 
@@ -23,16 +24,19 @@ with more. Those who have accounts play on, even in a saved game that's past the
 | What | Where it's kept | How much an account can add |
 |-|-|-|
 | Retry keys and their replies | On the disk, for a day | 1,000 a day. That's about 3 MB with ten loads aboard, and at most about 65 MB |
-| Records of unloading | In memory and on the disk, until the account is deleted | 15 a day on average, which is under 3 KB |
-| The account, its sessions and its ship | The same | About 10 KB with ten loads aboard. It stops at 20 sessions and 152 loads |
+| Records of unloading | In memory and on the disk, until the account is deleted | 15 a day on average, at 300 bytes each |
+| The account, its sessions and its ship | The same | About 8 KB with ten loads aboard. It stops at 20 sessions of 400 bytes, and 152 loads of 650 |
 
 One address can make 600 accounts an hour. The log, on standard error, also grows with each write.
 
-The disk's caches and indexes level off at about half of the memory limit, however many keys there
-are, and the log may then warn that half of memory is used. Writes get 507 from three quarters, so
-allow four times what the accounts, ships and records take. They also get 507 if the disk is full,
-and nothing limits the keys of all accounts together, so give it enough. A flood of 400 accounts
-takes about 1 GB.
+**Add 1 MB to the 128M for every 300 records,** and count each load beyond ten in a ship as two
+records. That also covers the accounts that the extra memory admits. At each start, the log says
+what "data and code now use". Keep that under 30% of the limit.
+
+The disk's caches and indexes level off at about 40% of the limit, however many keys there are, and
+the log may then warn that half of memory is used. Joins fail from 70%, and other writes get 507 from
+75%. They also get 507 if the disk is full, and nothing limits the keys of all accounts together, so
+give it enough. A flood of 400 accounts takes about 1 GB.
 
 A game from a build that had no standing orders, or kept its keys in memory, opens as it is. That
 build can't open it again, so copy `DATA` first if you may want to go back.
@@ -236,7 +240,9 @@ arrives early. The job that deletes a leaver's rows checks that the account is g
 - How a plan is read, and what the replies say.
 - That the list of unloadings and the replies to writes tell nothing of another player.
 - That a retry gets the first reply and is carried out once, and the daily limit on retry keys.
-- That a flood of keys leaves the game open. test/flood.stet is a small flood, and `slow/flood.sh`
-  runs it with 400 accounts.
+- That a full game turns newcomers away and keeps its players, and that the server refuses too
+  little memory.
+- That a flood of keys leaves a full game open to its players. test/flood.stet is a small flood, and
+  `slow/flood.sh` runs it with 400 accounts.
 - That a deleted account's rows are erased, and that an older saved game opens.
 - That play survives races, crashes and a failing disk.

@@ -1,7 +1,9 @@
 // Checks the built server, on real sockets and files.
 import exec
+import io
 import json { Json }
 import settings
+import sha256
 import unix
 import web
 import ./helpers/built { start }
@@ -70,6 +72,23 @@ fn items(count: Int, item: fn(Text) -> Text) -> Text {
   List.filled_by(count, number => item("\"{number}\"")).join(",")
 }
 
+// With too little memory, the server says how much it needs, and leaves the saved game as it was.
+fn expect_refusal_of(memory: Setting) {
+  before = saved_files()
+  options = exec.Start { ..built.with_memory(memory), overrides: exec.any_environment() }
+  refused = exec.run(built.program(), options, timeout: 10s)
+  if refused.status is not :exited(2) or not refused.error.contains("at least 128M") {
+    panic("the server didn't refuse {memory}: {refused.error.utf8_lossy()}")
+  }
+
+  if saved_files() != before { panic("a server that didn't start changed the saved game") }
+}
+
+fn saved_files() -> List<(Text, [u8; 32])> {
+  files = io.walk("data", enter: _ => true).filter(it => it.stat.kind is :file)
+  files.map(file => (copy file.name, sha256.sha256(io.read(file.path))))
+}
+
 fn main() {
   url = settings.url("URL") else panic("URL isn't set")
   var api = web.Client { site: web.site(url) }, server = start()
@@ -103,7 +122,9 @@ fn main() {
 
   // The voyage is really on the disk.
   _ = exec.stop(server, :kill, 0s)
-  server = start()
+  expect_refusal_of("48M")
+  expect_refusal_of("127M")
+  server = start(built.with_memory("128M"))
   if api.get_json<Ship>("/ship") != sailed { panic("the voyage is lost") }
 
   // On Windows, :term is a kill.
