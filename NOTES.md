@@ -29,6 +29,7 @@
 - Anyone may make accounts, with no invitation, until the game is full. They never expire.
 - A join with a name that's taken, or a bad name or password, gets that refusal ahead of `game_full`.
 - Whoever runs the game has to give it enough disk. No limit keeps retry keys from filling it.
+- While memory is short, an order with a retry key waits for up to 2 s, and a join for up to 10 s.
 - The hull, limits, chart and prices are settled.
 - A ship starts at Saltwick with 300 t of free fuel and no money. Money is in whole crowns.
 - Fuel is bought on account, so a balance can be negative and nobody is stranded. It can't be sold

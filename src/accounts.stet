@@ -18,15 +18,22 @@ pub fn add_routes(edit router: http.Router<Text>) {
   })
 }
 
-// server/members limits the rate of these two itself.
+// server/members limits the rate of joins and logins itself.
 fn join(_: Anyone<NoLimit>, request: Request) -> Response {
-  members.sign_up_by_name(request, database) catch refusal {
-    // A full disk has the same code as `max_members`, and another cause.
-    if refusal.code == "full" and refusal.cause is :app { fail game_full() }
+  deadline = Clock.monotonic() + 10s
+  loop {
+    return members.sign_up_by_name(request, database) catch refusal {
+      // A full disk has the same code as `max_members`, and another cause.
+      if refusal.code == "full" and refusal.cause is :app { fail game_full() }
 
-    // The library hashes the password first, and a game past its limit may have no memory for that.
-    if refusal.status == 503 and is_full() { fail game_full() }
-    fail refusal
+      // The library hashes the password before it counts or saves. Unlike a login, a join has no
+      // memory set aside for that, and a flood of retry keys can take it all for a moment.
+      couldnt_hash = refusal.status == 503 and refusal.source is :app
+      if not couldnt_hash { fail refusal }
+      if is_full() { fail game_full() }
+      if not capacity.wait_for_memory(deadline) { fail refusal }
+      continue
+    }
   }
 }
 

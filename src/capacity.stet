@@ -1,6 +1,7 @@
 // How many players the server's memory has room for. The numbers come from slow/flood.sh, and
 // README.md gives them to whoever runs the game.
 import runtime
+import tasks
 import server/config
 import server/saved_state
 
@@ -21,6 +22,22 @@ pub fn check_memory() {
   if runtime.read(:memory_limit) is some(memory) and memory < least_mb * megabyte {
     fail config.invalid("STET_MEMORY", "the game needs at least {least_mb}M of memory")
   }
+}
+
+// What's bound for the disk is in memory until it has been written and merged. So while memory is
+// short, an order with a retry key gives the disk time to catch up, and leaves the rest to others.
+pub fn pace_retry_keys() {
+  spare = 2 * megabyte
+  if not config.has_memory_for_growth(spare) { _ = wait_for_memory(Clock.monotonic() + 2s, spare) }
+}
+
+// Returns whether, by the deadline, memory is under 70% with this much to spare.
+pub fn wait_for_memory(deadline: MonotonicTime, spare: Int = 0) -> Bool {
+  while Clock.monotonic() < deadline and tasks.sleep(100ms) is :woke {
+    if config.has_memory_for_growth(spare) { return true }
+  }
+
+  false
 }
 
 pub fn max_accounts() -> saved_state.Count {

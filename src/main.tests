@@ -337,6 +337,15 @@ test "a join that finds no disk or memory isn't told that the game is full" with
   })
 }
 
+test "whatever fails, a join that's answered with a token has made its account" with scenarios {
+  with_server(() => {
+    joined = simulate(() => anonymous().post("/join", "name=ann&password=ann+password", :form))
+    login = anonymous().post("/login", "name=ann&password=ann+password", :form)
+    if joined.end is :status(200) { expect login.status() == 200 }
+    expect joined.end is not :status(409) and not joined.body.contains("game_full")
+  })
+}
+
 test "an old session needs the password to delete the account" with scenarios {
   with_server(() => {
     ann = captain("ann")

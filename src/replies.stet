@@ -7,6 +7,7 @@ import error
 import json
 import server/http { Request, Response, SignedIn }
 import server/saved_state
+import ./capacity
 import ./ship { Ship }
 import ./state { database, State }
 import ./views
@@ -18,6 +19,7 @@ pub fn write(
   status: u16,
   order: saved_state.Edit<State, Ship>,
 ) -> Response {
+  if retry_key(request) is not none { capacity.pace_retry_keys() }
   database.write(request, caller, (state, tx) => {
     body = json.encode(views.of_ship(order(edit state, edit tx), tx.now))
     if retry_key(request) is some(key) {
