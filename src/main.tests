@@ -1,4 +1,5 @@
 // These tests run the real server on a simulated network, disk and clock.
+import codec
 import json
 import runtime
 import tasks
@@ -1038,6 +1039,58 @@ test "each part is refused as its own order is, also at sea or with no ship" wit
     }
 
     expect fault_in(at_sea, `{"ballast":{},"fuel_tons":451}`) == "409 at_sea"
+  })
+}
+
+test "a plan takes tons that are written with a point, as its parts' own routes do" with scenarios {
+  with_server(() => {
+    ann = captain("ann")
+    plan = `{"fuel_tons":310.0,"ballast":{"fore_peak":100.0}}`
+    tried = trial(ann, plan)
+    expect tried.int_at("ship.fuel_tons") == 310 and tried.int_at("ship.fuel_bills") == 1000
+    expect tried.json_at("ship.ballast") == `{"fore_peak":100}`
+    expect carry_out(ann, plan).body == tried.json_at("ship")
+
+    bo = captain("bo")
+    ends = `{"lower_1_port":550.0,"lower_1_starboard":550.0,`
+      + `"lower_4_port":550.0,"lower_4_starboard":550.0}`
+    accepted = carry_out(bo, "\{\"accept\":[\{\"offer\":\"#1\",\"stowage\":{ends}}]}")
+    expect accepted.status() == 200 and accepted.int_at("tons_aboard") == 2200
+    middle = ends.replace("_1_", "_2_").replace("_4_", "_3_")
+    moved = carry_out(bo, "\{\"restow\":\{\"#1\":{middle}}}")
+    expect moved.status() == 200 and moved.json_at("cargo.0.stowage") == middle.replace(".0", "")
+    for hold in ["1_port", "1_starboard", "4_port", "4_starboard"] {
+      expect moved.int_at("holds.lower_{hold}.tons") == 0
+    }
+  })
+}
+
+test "a plan refuses the tons that a fuel order does" with scenarios {
+  with_server(() => {
+    ann = captain("ann")
+    before = game_of(ann)
+    for tons in ["310.5", "310.00", "3.1e2", `"310"`, "451.0", "299.0"] {
+      refused = refusal_of(ann, "\{\"fuel_tons\":{tons}}")
+      expect refused.status() == if tons == "299.0" { 409 } else { 400 }
+      expect fault_of(refused) == fault_of(ann.put("/ship/fuel", "\{\"tons\":{tons}}"))
+    }
+
+    expect trial(ann, `{"fuel_tons":451.0}`).text_at("message") == "fuel_tons: must be 0 to 450"
+    expect fault_in(ann, `{"unload":["nothing"],"fuel_tons":310.5}`) == "404 not_aboard"
+    expect game_of(ann) == before
+  })
+}
+
+// {"fuel_tons": 310}
+const gzipped_plan = "1f8b0800000000000203ab564a2b4dcd892fc9cf2b56b252303634a80500a73f46f612000000"
+
+test "a gzipped plan is refused as any gzipped order is" with scenarios {
+  with_server(() => {
+    ann = captain("ann").with_header("content-encoding", "gzip")
+    body = codec.from_hex(gzipped_plan) else panic("that's hex")
+    for path in ["/ship/trial", "/ship/plan", "/ship/cargo"] {
+      expect fault_of(ann.call_with_bytes("POST", path, body)) == "415 bad_type"
+    }
   })
 }
 
