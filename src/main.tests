@@ -1,6 +1,7 @@
 // These tests run the real server on a simulated network, disk and clock.
 import codec
 import json
+import random
 import runtime
 import tasks
 import time
@@ -1090,6 +1091,121 @@ test "a gzipped plan is refused as any gzipped order is" with scenarios {
     body = codec.from_hex(gzipped_plan) else panic("that's hex")
     for path in ["/ship/trial", "/ship/plan", "/ship/cargo"] {
       expect fault_of(ann.call_with_bytes("POST", path, body)) == "415 bad_type"
+    }
+  })
+}
+
+fn one_of(edit rng: random.Rng, choices: [Str]) -> Text { copy choices[rng.below(choices.size)] }
+
+// Usually the JSON that's given, and sometimes a value of any kind.
+fn or_odd(edit rng: random.Rng, take usual: Text) -> Text {
+  if rng.below(12) > 0 { return usual }
+  one_of(edit rng, ["null", "true", "[]", "\{}", "7", `"7"`, `"\ud800"`, "[[1]]", "NaN", ""])
+}
+
+// A number, in any way that someone might write it.
+fn drawn_tons(edit rng: random.Rng, tons: Int) -> Text {
+  sign = if rng.below(12) == 0 {
+    one_of(edit rng, ["-", "+", "0", " ", "99999999999999999"])
+  } else {
+    ""
+  }
+
+  tail = one_of(edit rng, ["", "", "", ".0", ".0", ".0", ".00", ".5", "e0", ".0E+0", "0e-1", "."])
+  or_odd(edit rng, "{sign}{tons}{tail}")
+}
+
+// An object with these members in any order. Their names may be escaped, misspelled or repeated.
+fn drawn_object(
+  edit rng: random.Rng,
+  take members: List<(Text, Text)>,
+  may_repeat: Bool = true,
+) -> Text {
+  if rng.below(12) == 0 {
+    members.push((one_of(edit rng, ["bilge", "", `\udc00`]), "1"))
+  }
+
+  if may_repeat and rng.below(12) == 0 { members.push(copy members[0]) }
+  rng.shuffle(edit members)
+  written = members.map(((name, value)) => {
+    spelled = if rng.below(6) == 0 { name.replace("e", `\u0065`) } else { copy name }
+    "\"{spelled}\":{value}"
+  })
+
+  or_odd(edit rng, "\{{written.join(",")}}")
+}
+
+fn drawn_stowage(edit rng: random.Rng, tons: Int) -> Text {
+  halves: List<(Text, Text)> = [
+    ("upper_2", drawn_tons(edit rng, tons / 2)),
+    ("upper_3", drawn_tons(edit rng, tons / 2)),
+  ]
+  drawn_object(edit rng, halves)
+}
+
+// The same work, as an order to its own route and as a plan.
+data Work { method: Text, path: Text, order: Text, plan: Text }
+
+fn work_of(method: Str, path: Str, field: Str, part: Str, value: Str) -> Work {
+  Work { method, path, order: "\{\"{field}\":{value}}", plan: "\{\"{part}\":{value}}" }
+}
+
+fn drawn_work(edit rng: random.Rng) -> Work {
+  match rng.below(5) {
+    0 => {
+      tons = [0, 299, 310, 450, 451][rng.below(5)]
+      work_of("PUT", "/ship/fuel", "tons", "fuel_tons", drawn_tons(edit rng, tons))
+    }
+    1 => {
+      tons = drawn_tons(edit rng, [0, 100, 601][rng.below(3)])
+      work_of("PUT", "/ship/ballast", "tanks", "ballast", drawn_object(edit rng, [
+        ("fore_peak", tons),
+      ]))
+    }
+    2 => {
+      // A load that's named twice has a refusal of its own in a plan.
+      stowage = drawn_stowage(edit rng, 480)
+      moves = drawn_object(edit rng, [(with_ids("#2"), stowage)], may_repeat: false)
+      work_of("PUT", "/ship/stowage", "loads", "restow", moves)
+    }
+    3 => {
+      (offer, stowage) = (or_odd(edit rng, with_ids(`"#12"`)), drawn_stowage(edit rng, 290))
+      order = drawn_object(edit rng, [("offer", offer), ("stowage", stowage)])
+      plan = "\{\"accept\":[{if order.is_empty() { "," } else { order }}]}"
+      Work { method: "POST", path: "/ship/cargo", order, plan }
+    }
+    else => {
+      // She lies at Saltwick, so this never sails her.
+      calls = "[\"saltwick\",{or_odd(edit rng, `"larkmouth"`)}]"
+      work_of("POST", "/ship/sail", "calls", "calls", or_odd(edit rng, calls))
+    }
+  }
+}
+
+test "a plan takes a value exactly when its part's own route does" (seed: u64) with scenarios {
+  with_server(() => {
+    var rng = random.new(seed)
+    (ann, bo) = (captain_with_loads_2_and_4("ann"), captain_with_loads_2_and_4("bo"))
+    for _ in 0..20 {
+      work = drawn_work(edit rng)
+      header = one_of(edit rng, ["content-encoding", "content-type", "x-other"])
+      value = one_of(edit rng, ["gzip", "identity", "text/plain"])
+      prefixes: List<List<u8>> = [[0x1f, 0x8b], [0xef, 0xbb, 0xbf], [0x20]]
+      prefix = if rng.below(8) == 0 { prefixes[rng.below(3)] } else { List<u8>() }
+
+      order = ann.with_header(header, value)
+        .call_with_bytes(work.method, work.path, concat([prefix, work.order]))
+      for path in ["/ship/trial", "/ship/plan"] {
+        reply =
+          bo.with_header(header, value).call_with_bytes("POST", path, concat([prefix, work.plan]))
+        if order.status() < 300 {
+          expect reply.status() == 200
+        } else {
+          expect fault_of(reply) == fault_of(order)
+        }
+      }
+
+      expect bo.get("/ship").body == ann.get("/ship").body.replace("Lucky ann", "Lucky bo")
     }
   })
 }
