@@ -24,6 +24,7 @@
 12. She buys only the fuel that I've ordered, and I'm billed once for each ton, at the price of the
     port where she took it.
 13. However many accounts others make, I can still log in and command my ship.
+14. A plan takes a value exactly when that part's own route does.
 
 ## Other rules
 - Anyone may make accounts, with no invitation, until the game is full. They never expire.

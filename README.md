@@ -237,7 +237,7 @@ arrives early. The job that deletes a leaver's rows checks that the account is g
 - The exact figures that are shown. Which side of a limit each is on is proved.
 - The chart, the handbook, what's on offer, and that an open offer is found when you ask for it.
 - That ships are brought in when they're due.
-- How a plan is read, and what the replies say.
+- That a plan takes just the values that its parts' own routes do, and what the replies say.
 - That the list of unloadings and the replies to writes tell nothing of another player.
 - That a retry gets the first reply and is carried out once, and the daily limit on retry keys.
 - That a full game turns newcomers away and keeps its players, and that the server refuses too

@@ -10,7 +10,7 @@ import ./survey { Route }
 
 const part_names = ["unload", "restow", "accept", "ballast", "fuel_tons", "calls"]
 
-pub fn read(body: [u8]) -> Plan {
+pub fn read(body: Str) -> Plan {
   doc = json.parse_with(body, json.Options { allow_duplicates: true, from_request: true }) catch e {
     fail bad_input(e)
   }
@@ -70,7 +70,7 @@ fn first_repeat(names: [Text]) -> Text? {
 
 fn read_parts(edit plan: Plan, sent: Node) {
   for item in items_of(sent, "unload") { plan.unload.push(decode<Text>(item)) }
-  if sent.get("restow") is some(part) { plan.restow = read_moves(part) }
+  if sent.get("restow") is some(part) { plan.restow = decode<Map<Text, Stowage>>(part) }
   for item in items_of(sent, "accept") {
     plan.accept.push(decode<Acceptance>(item) catch e {
       fail if offer_in(item) is some(id) { refusals.for_loads([id], e) } else { e }
@@ -87,14 +87,20 @@ fn items_of(sent: Node, name: Str) -> json.Items {
   part.items() catch e { fail bad_input(e) }
 }
 
-// A fault's path has the load's ID in it.
-fn read_moves(part: Node) -> Map<Text, Stowage> {
-  moves = part.entries() catch e { fail bad_input(e) }
-  Map.of_pairs(moves.map(it => (copy it.name, decode<Stowage>(it.value))))
+// This is the reader that the library uses for an order's body. Node's own are stricter: they refuse
+// 310.0 for a whole number.
+fn decode<T: Json + Owned>(node: Node) -> T {
+  sent = node.raw() catch e { fail bad_input(e) }
+  json.decode_known<T>(sent.text(), :known, false, false) catch stop {
+    fail bad_input(within(node, stop.error))
+  }
 }
 
-fn decode<T: Json + Owned>(node: Node) -> T {
-  node.decode_strict<T>() catch e { fail bad_input(e) }
+// Gives a fault its path in the whole plan.
+fn within(node: Node, take fault: json.Error) -> json.Error {
+  dot = if fault.path.is_empty() or fault.path.starts_with("[") { "" } else { "." }
+  fault.path = "{node.error("").path}{dot}{fault.path}"
+  fault
 }
 
 // As the library refuses the body of any other route.

@@ -119,14 +119,14 @@ fn sail(caller: SignedIn<Text>, request: Request, order: SailingOrder) -> Respon
   })
 }
 
-fn try_plan(caller: SignedIn<Text>, request: Request, body: http.Body) -> views.TrialView {
-  plan = plan_reader.read(body.bytes)
+fn try_plan(caller: SignedIn<Text>, request: Request, body: http.TextBody) -> views.TrialView {
+  plan = plan_reader.read(body.text)
   now = Clock.now()
   database.read(request, state => views.of_trial(state.trial_for(caller, plan, now), now))
 }
 
-fn carry_out(caller: SignedIn<Text>, request: Request, body: http.Body) -> Response {
-  plan = plan_reader.read(body.bytes)
+fn carry_out(caller: SignedIn<Text>, request: Request, body: http.TextBody) -> Response {
+  plan = plan_reader.read(body.text)
   replies.write(request, caller, 200, (state, tx) => {
     state.carry_out(tx, plan) catch NotCleared(held) { fail views.of_not_cleared(held) }
   })
