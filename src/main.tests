@@ -399,6 +399,9 @@ fn accept_with_key(player: TestClient, offers: Reply, position: Int) -> Reply {
     .post("/ship/cargo", acceptance(offers, position))
 }
 
+const out_of_keys =
+  "You've used your 1,000 retry keys for the day. An order without a key still works."
+
 test "a player has 1,000 replies a day kept for retries, and no more" with scenarios {
   set_time_limit(120s)
   with_server(() => {
@@ -415,6 +418,7 @@ test "a player has 1,000 replies a day kept for retries, and no more" with scena
     }
 
     over = ann.with_header("idempotency-key", "one more")
+    expect over.put("/ship/fuel", `{"tons":310}`).text_at("message") == out_of_keys
     for reply in [
       over.put("/ship/fuel", `{"tons":400}`),
       over.put("/ship/top-up", `{"tons":400}`),
