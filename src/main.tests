@@ -418,7 +418,6 @@ test "a player has 1,000 replies a day kept for retries, and no more" with scena
     }
 
     over = ann.with_header("idempotency-key", "one more")
-    expect over.put("/ship/fuel", `{"tons":310}`).text_at("message") == out_of_keys
     for reply in [
       over.put("/ship/fuel", `{"tons":400}`),
       over.put("/ship/top-up", `{"tons":400}`),
@@ -428,8 +427,12 @@ test "a player has 1,000 replies a day kept for retries, and no more" with scena
       over.post("/ship/cargo/{offers.text_at("offers.0.id")}/unload", ""),
       over.post("/ship/sail", `{"calls":["cinder_quay"]}`),
       over.post("/ship/plan", `{"fuel_tons":400}`),
+      over.post("/ship", `{"name":"Plimsoll"}`),
+      over.delete("/me"),
     ] {
       expect reply.status() == 429 and reply.text_at("error") == "too_many"
+      expect reply.header("retry-after").to_int() is some(seconds) and 86_380 <= seconds <= 86_400
+      expect reply.text_at("message") == out_of_keys
     }
 
     expect ann.get("/ship").body == accepted.body
