@@ -104,7 +104,7 @@ that port's cargo is off. She sails only if she has the fuel, and all three are 
 
 A refusal is `{"error": code, "message": text}`. Send an `idempotency-key` header to retry a write.
 For a day, a retry of an order gets the first reply and changes nothing. You can use 1,000 keys a
-day. After that a new key gets 429, and writes without one still work.
+day. After that a new key gets 429 `too_many`, and writes without one still work.
 
 ## A standing order for fuel
 

@@ -13,6 +13,7 @@ import server/saved_state_disk
 import ./accounts
 import ./capacity
 import ./preview
+import ./refusals
 import ./routes
 import ./state { database }
 
@@ -48,7 +49,7 @@ fn main() {
 
     // Each key keeps its reply on the disk, and a reply is the whole ship.
     idempotency_key_ttl: state.key_lifetime,
-    max_idempotency_keys_per_caller: 1000,
+    max_idempotency_keys_per_caller: 1000,  // src/refusals.stet tells players this number.
   }
 
   // Check the settings first, since opening the data may upgrade it, and that can't be undone.
@@ -61,7 +62,7 @@ fn main() {
         port,
         http_config,
         sign_in,
-        http.coded_errors,
+        refusals.usual_reply,
         add_routes,
         store: database.upkeep(),
       )

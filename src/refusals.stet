@@ -19,3 +19,18 @@ pub fn reply(_: Request, refusal: error.Error) -> Response {
   body = json.object().text("error", refusal.client_code()).text("message", message)
   http.json(refusal.status, body.finish())
 }
+
+// The server's usual format. The library has no words of its own for running out of retry keys.
+pub fn usual_reply(request: Request, refusal: error.Error) -> Response {
+  if http.refusal_of(refusal) is not some(:too_many_keys) {
+    return http.coded_errors(request, refusal)
+  }
+
+  explained = error.new(
+    429,
+    "You've used your 1,000 retry keys for the day. An order without a key still works.",
+    code: "too_many",
+  )
+
+  http.coded_errors(request, error.with_retry_after(explained, refusal.wait()))
+}
