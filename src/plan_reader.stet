@@ -87,8 +87,8 @@ fn items_of(sent: Node, name: Str) -> json.Items {
   part.items() catch e { fail bad_input(e) }
 }
 
-// This is the reader that the library uses for an order's body. Node's own are stricter: they refuse
-// 310.0 for a whole number.
+// This is the reader that the library uses for an order's body. Node's own are stricter: they
+// refuse 310.0 for a whole number.
 fn decode<T: Json + Owned>(node: Node) -> T {
   sent = node.raw() catch e { fail bad_input(e) }
   json.decode_known<T>(sent.text(), :known, false, false) catch stop {
