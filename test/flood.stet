@@ -111,10 +111,12 @@ fn main() {
   welcome(url, "newcomer", none)
   welcome(url, "careful", "a key")
 
-  expect_first_reply(ann, anns_order, anns_reply)
+  // Her visits may have ended her first session, since she can have only 20.
+  later = sign_in(url, "/login", "ann")
+  expect_first_reply(later, anns_order, anns_reply)
   _ = exec.stop(server, :kill, 0s)
   server = built.start(options)
-  expect_first_reply(ann, anns_order, anns_reply)
-  if ann.get_json<Ship>("/ship").cargo.size != 1 { panic("Ann's load isn't aboard once") }
+  expect_first_reply(later, anns_order, anns_reply)
+  if later.get_json<Ship>("/ship").cargo.size != 1 { panic("Ann's load isn't aboard once") }
   _ = exec.stop(server, :term, 10s)
 }
