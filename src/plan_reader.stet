@@ -98,7 +98,7 @@ fn decode<T: Json + Owned>(node: Node) -> T {
 
 // Gives a fault its path in the whole plan.
 fn within(node: Node, take fault: json.Error) -> json.Error {
-  dot = if fault.path.is_empty() or fault.path.starts_with("[") { "" } else { "." }
+  dot = if fault.path.is_empty() or node.as_list() is not none { "" } else { "." }
   fault.path = "{node.error("").path}{dot}{fault.path}"
   fault
 }
