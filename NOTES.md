@@ -28,7 +28,7 @@
 
 ## Other rules
 - Anyone may make accounts, with no invitation, until the game is full. They never expire.
-- A join with a name that's taken, or a bad name or password, gets that refusal ahead of `game_full`.
+- A name that's taken, or a bad name or password, is refused as such even when the game is full.
 - Whoever runs the game has to give it enough disk. No limit keeps retry keys from filling it.
 - While memory is short, an order with a retry key waits for up to 2 s, and a join for up to 10 s.
 - The hull, limits, chart and prices are settled.
