@@ -1,5 +1,6 @@
 #!/bin/sh
-# Runs test/flood.stet at full size, which takes about half an hour and 5 GB of disk.
+# Runs test/flood.stet at full size, which takes up to an hour and 2 GB of disk. Most of that is the
+# last run, where memory is so short that keyed orders often wait.
 set -e
 cd "$(dirname "$0")/.."
 stet build
