@@ -60,6 +60,7 @@ That will hardly pay for the fuel. The money is in filling her for several ports
 ## The ship
 
 She's 120 m long and 16 m wide. Holds are numbered from the bow, and `GET /handbook` has every size.
+She starts at Saltwick with 300 t of free fuel and no money. Fuel can't be sold or pumped out.
 
     stern                                                            bow
     +----------+----------+----------+----------+----------+-----------+
