@@ -7,46 +7,14 @@ import tasks
 import time
 import server/access_test { Customer }
 import server/request_search
-import server/scenarios {
-  Reply, TestClient, anonymous, as_user, day, kill, power_loss, start, wait,
-}
+import server/scenarios { TestClient, anonymous, as_user, day, kill, power_loss, start, wait }
 import server/two_worlds
-
-fn with_server(scenario: fn()) { scenarios.run(main, scenario) }
-
-fn sign_up(name: Str) -> TestClient {
-  as_user(name).with_login(anonymous().post("/join", "name={name}&password={name}+password", :form))
+import ./scenes/helpers {
+  accept_with_key, acceptance, captain, captain_with_loads_2_and_4, carry_out, fault_in, fault_of,
+  fuel_log, game_of, give_every_order, load_for_cinder_quay, log_in, refusal_of, sign_up, spread,
+  top_up, trial, with_ids, with_server,
 }
-
-fn log_in(name: Str) -> TestClient {
-  as_user(name)
-    .with_login(anonymous().post("/login", "name={name}&password={name}+password", :form))
-}
-
-// Signs up a player, and launches their ship.
-fn captain(name: Str) -> TestClient {
-  player = sign_up(name)
-  expect player.post("/ship", "\{\"name\":\"Lucky {name}\"}").status() == 201
-  player
-}
-
-// Shares a load between the eight lower holds, with the odd tons on an upper deck.
-fn spread(tons: Int) -> json.Writer {
-  var stowage = json.object().put("upper_2", tons % 8)
-  for number in 1..=4 {
-    for side in ["port", "starboard"] { stowage = stowage.put("lower_{number}_{side}", tons / 8) }
-  }
-
-  stowage
-}
-
-// A request to accept the offer that's at this position in a list of them.
-fn acceptance(offers: Reply, position: Int) -> Text {
-  json.object()
-    .put("offer", offers.text_at("offers.{position}.id"))
-    .object("stowage", spread(offers.int_at("offers.{position}.tons")))
-    .finish()
-}
+import ./scenes/sample_plans { loads_1_and_14, shuffle, sound_plan, too_deep_plan }
 
 test "anyone can read the handbook" with scenarios {
   with_server(() => {
@@ -222,14 +190,6 @@ test "a survey says in advance where she'd be held, and why" with scenarios {
   })
 }
 
-// The first three offers at Saltwick are for Cinder Quay, which is 49 hours away. This accepts one
-// of them, and returns its freight.
-fn load_for_cinder_quay(player: TestClient) -> Int {
-  offers = player.get("/offers")
-  expect player.post("/ship/cargo", acceptance(offers, 0)).status() == 201
-  offers.int_at("offers.0.freight")
-}
-
 test "a player comes back to their freight" with scenarios {
   with_server(() => {
     ann = captain("ann")
@@ -394,11 +354,6 @@ test "whatever fails, a load that's accepted is aboard once" with scenarios {
   })
 }
 
-fn accept_with_key(player: TestClient, offers: Reply, position: Int) -> Reply {
-  player.with_header("idempotency-key", "key-{position}")
-    .post("/ship/cargo", acceptance(offers, position))
-}
-
 const out_of_keys =
   "You've used your 1,000 retry keys for the day. An order without a key still works."
 
@@ -446,27 +401,6 @@ test "a player has 1,000 replies a day kept for retries, and no more" with scena
     wait(day + 1h)
     expect over.put("/ship/fuel", `{"tons":400}`).int_at("fuel_tons") == 400
   })
-}
-
-// One of each kind of order, under keys that begin with this text. They leave her at sea.
-fn give_every_order(player: TestClient, prefix: Str) -> List<Reply> {
-  orders: List<(Text, Text, Text)> = [
-    ("POST", "/ship", `{"name":"Plimsoll"}`),
-    ("POST", "/ship/cargo", `{"offer":"saltwick-2027-03-01-2","stowage":{"upper_2":480}}`),
-    ("POST", "/ship/cargo", `{"offer":"saltwick-2027-03-01-12","stowage":{"upper_3":290}}`),
-    ("PUT", "/ship/stowage", `{"loads":{"saltwick-2027-03-01-2":{"upper_1":480}}}`),
-    ("POST", "/ship/cargo/saltwick-2027-03-01-12/unload", ""),
-    ("PUT", "/ship/ballast", `{"tanks":{"fore_peak":100}}`),
-    ("PUT", "/ship/fuel", `{"tons":310}`),
-    ("POST", "/ship/sail", `{"calls":["cinder_quay"]}`),
-  ]
-
-  var replies = List<Reply>()
-  for number, (method, path, body) in orders {
-    replies.push(player.with_header("idempotency-key", "{prefix}{number}").call(method, path, body))
-  }
-
-  replies
 }
 
 test "for a day, a retry of any order gets its first reply and changes nothing" with scenarios {
@@ -678,34 +612,6 @@ test "a game that was saved with its keys in memory still opens" with scenarios 
 
 // ## Loading plans
 
-// These tests write "#4" for the ID of the day's fourth load at Saltwick.
-fn with_ids(text: Str) -> Text { text.replace("#", "saltwick-2027-03-01-") }
-
-fn trial(player: TestClient, plan: Str) -> Reply { player.post("/ship/trial", with_ids(plan)) }
-
-fn carry_out(player: TestClient, plan: Str) -> Reply { player.post("/ship/plan", with_ids(plan)) }
-
-// All that a player in port can see of their game.
-fn game_of(player: TestClient) -> List<Text> {
-  [player.get("/ship").body, player.get("/offers").body, player.get("/ship/unloadings").body]
-}
-
-fn captain_with_loads_2_and_4(name: Str) -> TestClient {
-  player = captain(name)
-  for order in [
-    `{"offer":"#2","stowage":{"lower_1_port":480}}`,
-    `{"offer":"#4","stowage":{"lower_1_starboard":770}}`,
-  ] {
-    expect player.post("/ship/cargo", with_ids(order)).status() == 201
-  }
-
-  player
-}
-
-// These parts move load 2 to where load 4 is, and take load 12 in its place.
-const shuffle = `"restow":{"#2":{"lower_1_starboard":480}},`
-  + `"accept":[{"offer":"#12","stowage":{"lower_1_port":290}}]`
-
 test "a load may take the room that another has left" with scenarios {
   with_server(() => {
     ann = captain_with_loads_2_and_4("ann")
@@ -743,21 +649,6 @@ test "a part that's left out of a plan changes nothing" with scenarios {
     expect trial(ann, `{"ballast":{}}`).json_at("ship.ballast") == `{}`
   })
 }
-
-const loads_1_and_14 = `{"offer":"#1","stowage":{"lower_1_port":550,"lower_1_starboard":550,`
-  + `"lower_4_port":550,"lower_4_starboard":550}},`
-  + `{"offer":"#14","stowage":{"lower_2_port":805,"lower_2_starboard":805,`
-  + `"lower_3_port":500,"lower_3_starboard":500}}`
-
-const sound_plan =
-  `{"accept":[` + loads_1_and_14 + `],` + `"fuel_tons":320,"calls":["cinder_quay","old_meridian"]}`
-
-const too_deep_plan = `{"accept":[`
-  + loads_1_and_14
-  + `,`
-  + `{"offer":"#6","stowage":{"upper_2":390}},`
-  + `{"offer":"#11","stowage":{"upper_1":1200,"upper_4":770}}],`
-  + `"calls":["larkmouth","tern_shoals"]}`
 
 test "a trial shows her laden, with her surveys and an estimate, and changes nothing"
     with scenarios {
@@ -806,16 +697,6 @@ test "an estimate pays a load once, though she calls at its port twice" with sce
       == `{"hours":147,"fuel_burned_tons":294,"freight":3810,"undelivered":[],"fuel_bill":0}`
   })
 }
-
-// Sends a plan to both routes, which have to refuse it in the same words.
-fn refusal_of(player: TestClient, plan: Str) -> Reply {
-  (tried, refused) = (trial(player, plan), carry_out(player, plan))
-  expect tried.status() == refused.status() and tried.body == refused.body
-  refused
-}
-
-fn fault_of(refused: Reply) -> Text { "{refused.status()} {refused.text_at("error")}" }
-fn fault_in(player: TestClient, plan: Str) -> Text { fault_of(refusal_of(player, plan)) }
 
 test "a plan is carried out once, and pays what its trial showed" with scenarios {
   with_server(() => {
@@ -1264,10 +1145,6 @@ test "of two plans that race, one is carried out, and a trial sees all of it or 
 
 // ## Standing orders for fuel
 
-fn top_up(player: TestClient, tons: Int) -> Reply {
-  player.put("/ship/top-up", json.object().put("tons", tons).finish())
-}
-
 test "a standing order buys nothing as it's given, and is shown until it's canceled"
     with scenarios {
   with_server(() => {
@@ -1326,17 +1203,6 @@ fn sail_round(player: TestClient, top_up_tons: Int) {
   expect top_up(player, top_up_tons).int_at("fuel_bills") == 0
   expect player.post("/ship/sail", round).text_at("status") == "at_sea"
   wait(1s)  // so that a wait of whole hours ends once her arrival is saved, and not as it falls due
-}
-
-// Her status, port, fuel and bills.
-fn fuel_log(player: TestClient) -> (Text, Text, Int, Int) {
-  ship = player.get("/ship")
-  (
-    ship.text_at("status"),
-    ship.text_at("port"),
-    ship.int_at("fuel_tons"),
-    ship.int_at("fuel_bills"),
-  )
 }
 
 test "she tops up between the legs of a route, from voyage to voyage" with scenarios {
