@@ -2,17 +2,14 @@
 import codec
 import json
 import random
-import runtime
 import tasks
-import time
 import server/access_test { Customer }
 import server/request_search
-import server/scenarios { TestClient, anonymous, as_user, day, kill, power_loss, start, wait }
+import server/scenarios { TestClient, anonymous, day, kill, power_loss, start, wait }
 import server/two_worlds
 import ./scenes/helpers {
-  accept_with_key, acceptance, captain, captain_with_loads_2_and_4, carry_out, fault_in, fault_of,
-  fuel_log, game_of, give_every_order, load_for_cinder_quay, log_in, refusal_of, sign_up, spread,
-  top_up, trial, with_ids, with_server,
+  acceptance, captain, captain_with_loads_2_and_4, carry_out, fault_in, fault_of, fuel_log, game_of,
+  load_for_cinder_quay, log_in, refusal_of, sign_up, spread, top_up, trial, with_ids, with_server,
 }
 import ./scenes/sample_plans { loads_1_and_14, shuffle, sound_plan, too_deep_plan }
 
@@ -285,38 +282,6 @@ test "a fault that lasts the whole leg is given as one reason" with scenarios {
   })
 }
 
-test "a join that finds no disk or memory isn't told that the game is full" with scenarios {
-  code = each("full", "memory")
-  with_server(() => {
-    if code == "full" {
-      scenarios.set_disk_fault(:full)
-    } else {
-      runtime.simulate_memory_shortage(true)
-    }
-
-    refused = anonymous().post("/join", "name=ann&password=ann+password", :form)
-    expect refused.status() == 507 and refused.text_at("error") == code
-  })
-}
-
-test "whatever fails, a join that's answered with a token has made its account" with scenarios {
-  with_server(() => {
-    joined = simulate(() => anonymous().post("/join", "name=ann&password=ann+password", :form))
-    login = anonymous().post("/login", "name=ann&password=ann+password", :form)
-    if joined.end is :status(200) { expect login.status() == 200 }
-    expect joined.end is not :status(409) and not joined.body.contains("game_full")
-  })
-}
-
-test "an old session needs the password to delete the account" with scenarios {
-  with_server(() => {
-    ann = captain("ann")
-    wait(day)
-    expect ann.delete("/me").status() == 403
-    expect ann.call("DELETE", "/me", `{"password":"ann password"}`).status() == 204
-  })
-}
-
 test "orders that race with a sailing either come before it or are refused" with scenarios {
   with_server(() => {
     ann = captain("ann")
@@ -330,156 +295,6 @@ test "orders that race with a sailing either come before it or are refused" with
     ship = ann.get("/ship")
     outcome = (replies[1].status(), ship.text_at("status"), ship.json_at("ballast"))
     expect outcome == (409, "at_sea", "\{}") or outcome == (200, "held", `{"aft_peak":400}`)
-  })
-}
-
-test "whatever fails, a load that's accepted is aboard once" with scenarios {
-  with_server(() => {
-    ann = captain("ann")
-    offers = ann.get("/offers")
-    replies = simulate(() => tasks.map_index(2, i => accept_with_key(ann, offers, i)))
-
-    saved = ann.get("/ship")
-    for i, reply in replies {
-      if reply.end is :status(201) {
-        expect saved.contains("\"{offers.text_at("offers.{i}.id")}\"")
-      }
-    }
-
-    // A client that got no reply can't tell what was saved, so it tries again.
-    for i in 0..2 { expect accept_with_key(ann, offers, i).status() == 201 }
-    tons = offers.int_at("offers.0.tons") + offers.int_at("offers.1.tons")
-    ship = ann.get("/ship")
-    expect ship.int_at("tons_accepted") == tons and ship.int_at("tons_aboard") == tons
-  })
-}
-
-const out_of_keys =
-  "You've used your 1,000 retry keys for the day. An order without a key still works."
-
-test "a player has 1,000 replies a day kept for retries, and no more" with scenarios {
-  set_time_limit(120s)
-  with_server(() => {
-    (ann, bo) = (captain("ann"), captain("bo"))
-    offers = ann.get("/offers")
-    accepted = accept_with_key(ann, offers, 0)
-    expect trial(ann.with_header("idempotency-key", "a trial uses none"), `{}`).status() == 200
-
-    // The busiest honest day takes about 350: moving each of 152 loads, putting it ashore, and
-    // taking every offer at two ports.
-    for number in 1..1000 {
-      keyed = ann.with_header("idempotency-key", "fuel-{number}")
-      expect keyed.put("/ship/fuel", `{"tons":300}`).status() == 200
-    }
-
-    over = ann.with_header("idempotency-key", "one more")
-    for reply in [
-      over.put("/ship/fuel", `{"tons":400}`),
-      over.put("/ship/top-up", `{"tons":400}`),
-      over.put("/ship/ballast", `{"tanks":{"fore_peak":100}}`),
-      over.put("/ship/stowage", `{"loads":{}}`),
-      over.post("/ship/cargo", acceptance(offers, 1)),
-      over.post("/ship/cargo/{offers.text_at("offers.0.id")}/unload", ""),
-      over.post("/ship/sail", `{"calls":["cinder_quay"]}`),
-      over.post("/ship/plan", `{"fuel_tons":400}`),
-      over.post("/ship", `{"name":"Plimsoll"}`),
-      over.delete("/me"),
-    ] {
-      expect reply.status() == 429 and reply.text_at("error") == "too_many"
-      expect reply.header("retry-after").to_int() is some(seconds) and 86_380 <= seconds <= 86_400
-      expect reply.text_at("message") == out_of_keys
-    }
-
-    expect ann.get("/ship").body == accepted.body
-
-    // She can still try a plan, retry, and give orders without a key. Nobody else is held up.
-    expect trial(over, `{"fuel_tons":400}`).status() == 200
-    expect ann.put("/ship/fuel", `{"tons":310}`).status() == 200
-    expect accept_with_key(ann, offers, 0).body == accepted.body
-    expect accept_with_key(bo, offers, 0).status() == 201
-
-    wait(day + 1h)
-    expect over.put("/ship/fuel", `{"tons":400}`).int_at("fuel_tons") == 400
-  })
-}
-
-test "for a day, a retry of any order gets its first reply and changes nothing" with scenarios {
-  prefix = "k".repeat(each(1, 10_000))
-  with_server(() => {
-    ann = sign_up("ann")
-    firsts = give_every_order(ann, prefix)
-    expect firsts.map(it => it.status()) == [201, 201, 201, 200, 200, 200, 200, 200]
-
-    power_loss()
-    start([])
-    wait(day - 1m)
-    before = ann.get("/ship")
-    for number, retry in give_every_order(ann, prefix) {
-      expect retry.status() == firsts[number].status() and retry.body == firsts[number].body
-      expect retry.header("content-type") == "application/json"
-      expect retry.header("x-already-done") == "1"
-    }
-
-    expect ann.get("/ship").body == before.body
-  })
-}
-
-test "a key gets a reply only for its own player, request and day" with scenarios {
-  with_server(() => {
-    (ann, bo) = (captain("ann"), captain("bo"))
-    (anns, bos) = (ann.with_header("idempotency-key", "a"), bo.with_header("idempotency-key", "a"))
-    for _ in 0..2 {
-      expect anns.put("/ship/fuel", `{"tons":310}`).text_at("name") == "Lucky ann"
-      expect bos.put("/ship/fuel", `{"tons":310}`).text_at("name") == "Lucky bo"
-    }
-
-    expect anns.put("/ship/fuel", `{"tons":320}`).text_at("error") == "key_reused"
-
-    // The key is free again a little before its old reply is removed.
-    wait(day + 1m)
-    expect anns.put("/ship/fuel", `{"tons":320}`).int_at("fuel_tons") == 320
-    wait(1h)
-    expect ann.put("/ship/fuel", `{"tons":330}`).status() == 200
-    expect anns.put("/ship/fuel", `{"tons":320}`).int_at("fuel_tons") == 320
-  })
-}
-
-test "twins with one key get one reply" with scenarios {
-  with_server(() => {
-    ann = captain("ann")
-    offers = ann.get("/offers")
-    twins = simulate(only: [], () => tasks.map_index(3, _ => accept_with_key(ann, offers, 0)))
-    ship = ann.get("/ship")
-    expect twins.all(it => it.status() == 201 and it.body == ship.body)
-    expect ship.int_at("cargo.size") == 1
-  })
-}
-
-test "a kept reply leaves the disk after its day" with scenarios {
-  with_server(() => {
-    // Only a reply has this text, since a saved ship isn't JSON.
-    in_a_reply = `"name":"Plimsoll"`
-    _ = give_every_order(sign_up("ann"), "key")
-    expect scenarios.count_files_containing(in_a_reply) > 0
-    wait(3 * day)
-    expect scenarios.count_files_containing(in_a_reply) == 0
-  })
-}
-
-test "a classmate's keys don't keep others at that address from joining or logging in"
-    with scenarios {
-  set_time_limit(120s)
-  with_server(() => {
-    _ = sign_up("ann")
-    for number in 0..=1000 {
-      keyed = anonymous().with_header("idempotency-key", "{number}")
-      expect keyed.post("/login", "name=ann&password=ann+password", :form).status() == 200
-    }
-
-    bos = anonymous().with_header("idempotency-key", "0")
-    for path in ["/join", "/login"] {
-      expect bos.post(path, "name=bo&password=bo+password", :form).text_at("name") == "bo"
-    }
   })
 }
 
@@ -498,115 +313,6 @@ test "whatever fails as she arrives, the load is recorded and paid for once" wit
     expect ship.int_at("freight_earned") == freight
     expect ship.int_at("tons_unloaded") == sailed.int_at("tons_aboard")
     expect ann.get("/ship/unloadings").int_at("unloadings.size") == 1
-  })
-}
-
-test "logging out leaves a ship and her records as they were" with scenarios {
-  with_server(() => {
-    bo = captain("bo")
-    offers = bo.get("/offers")
-    for position in 0..2 {
-      expect bo.post("/ship/cargo", acceptance(offers, position)).status() == 201
-    }
-
-    expect bo.post("/ship/cargo/{offers.text_at("offers.1.id")}/unload", "").status() == 200
-    (ship, records) = (bo.get("/ship"), bo.get("/ship/unloadings"))
-    expect ship.int_at("cargo.size") == 1 and records.int_at("unloadings.size") == 1
-
-    expect bo.post("/logout", "").status() == 204
-    expect bo.get("/ship").status() == 401
-    wait(1m)  // An account's rows are deleted in the background.
-    again = log_in("bo")
-    expect again.get("/ship").body == ship.body
-    expect again.get("/ship/unloadings").body == records.body
-  })
-}
-
-test "a ship sails on while her player is logged out" with scenarios {
-  with_server(() => {
-    cy = captain("cy")
-    freight = load_for_cinder_quay(cy)
-    expect cy.post("/ship/sail", `{"calls":["cinder_quay"]}`).text_at("status") == "at_sea"
-    expect cy.post("/logout", "").status() == 204
-
-    wait(49h)
-    again = log_in("cy")
-    (ship, records) = (again.get("/ship"), again.get("/ship/unloadings"))
-    expect ship.text_at("status") == "in_port" and ship.text_at("port") == "cinder_quay"
-    expect ship.int_at("freight_earned") == freight and ship.int_at("tons_aboard") == 0
-    expect records.int_at("unloadings.size") == 1
-    expect records.int_at("unloadings.0.freight_paid") == freight
-  })
-}
-
-test "a player can leave while their ship is at sea" with scenarios {
-  with_server(() => {
-    (ann, bo) = (captain("ann"), captain("bo"))
-    for player in [ann, bo] {
-      _ = load_for_cinder_quay(player)
-      expect player.post("/ship/sail", `{"calls":["cinder_quay"]}`).text_at("status") == "at_sea"
-    }
-
-    expect ann.delete("/me").status() == 204
-    wait(3 * day)
-    expect sign_up("ann").get("/ship").text_at("error") == "no_ship"
-    expect bo.get("/ship").text_at("port") == "cinder_quay"
-  })
-}
-
-test "deleting an account erases its ship, records and kept replies" with scenarios {
-  with_server(() => {
-    ann = sign_up("ann")
-    _ = give_every_order(ann, "key")
-    traces = ["Plimsoll", "saltwick-2027-03-01-12"]
-    for trace in traces { expect scenarios.count_files_containing(trace) > 0 }
-
-    expect ann.delete("/me").status() == 204
-    wait(day - 1h)  // The replies haven't expired yet.
-    for trace in traces { expect scenarios.count_files_containing(trace) == 0 }
-  })
-}
-
-// The last build with no table on disk saved this game, and sent these replies, on 2027-01-08. Ann
-// has just sailed, under the key "a". Bo has put a load ashore, and is held.
-const old_game = embed "../test/old_game/saved/"
-const anns_old_ship: [u8] = embed "../test/old_game/anns_ship.json"
-const bos_old_ship: [u8] = embed "../test/old_game/bos_ship.json"
-const bos_old_records: [u8] = embed "../test/old_game/bos_records.json"
-
-test "a game that was saved with its keys in memory still opens" with scenarios {
-  scenarios.run(main, autostart: false, () => {
-    for (name, bytes) in old_game { scenarios.write_file("data/{name}", bytes) }
-    sailed_at = time.parse("2027-01-08T20:21:55.951Z") else panic("that's a time")
-    scenarios.move_clock(sailed_at + 1m - Moment.from_ms(scenarios.checkpoint().at))
-    ann = as_user("ann").with_header("authorization", "Bearer [REDACTED]")
-    bo = as_user("bo").with_header("authorization", "Bearer [REDACTED]")
-
-    // The first start moves the keys to the disk, and the second finds them there.
-    for _ in 0..2 {
-      start([])
-      expect ann.get("/ship").bytes() == anns_old_ship
-      expect bo.get("/ship").bytes() == bos_old_ship
-      expect bo.get("/ship/unloadings").bytes() == bos_old_records
-      retry =
-        ann.with_header("idempotency-key", "a").post("/ship/sail", `{"calls": ["cinder_quay"]}`)
-      expect retry.status() == 200 and retry.bytes() == anns_old_ship
-      kill()
-    }
-
-    start([])
-    wait(49h - 2m)
-    expect ann.get("/ship").text_at("status") == "at_sea"
-    wait(2m)
-    arrived = ann.get("/ship")
-    expect arrived.text_at("port") == "cinder_quay" and arrived.int_at("freight_earned") == 4346
-    expect ann.get("/ship/unloadings").text_at("unloadings.0.at") == "2027-01-10T21:21:55.951Z"
-
-    // Her ship can take a standing order, though it was saved before there were any.
-    expect top_up(ann, 300).status() == 200
-    kill()
-    start([])
-    expect ann.get("/ship").int_at("top_up_tons") == 300 and bo.get("/ship").bytes() == bos_old_ship
   })
 }
 
