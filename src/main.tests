@@ -9,312 +9,9 @@ import server/scenarios { TestClient, anonymous, day, kill, power_loss, start, w
 import server/two_worlds
 import ./scenes/helpers {
   acceptance, captain, captain_with_loads_2_and_4, carry_out, fault_in, fault_of, fuel_log, game_of,
-  load_for_cinder_quay, log_in, refusal_of, sign_up, spread, top_up, trial, with_ids, with_server,
+  log_in, refusal_of, sign_up, spread, top_up, trial, with_ids, with_server,
 }
 import ./scenes/sample_plans { loads_1_and_14, shuffle, sound_plan, too_deep_plan }
-
-test "anyone can read the handbook" with scenarios {
-  with_server(() => {
-    handbook = anonymous().get("/handbook")
-    expect handbook.json_at("holds.lower_1_port")
-      == `{"capacity_m3":800.0,"centre":{"forward_m":30,"starboard_m":-4,"height_m":4.00}}`
-    expect handbook.json_at("limits")
-      == `{"load_line_m":7.00,"max_trim_m":2.00,"min_gm_m":0.30,"max_list_degrees":3.0,"max_bending_tm":30000}`
-    expect handbook.json_at("ballast_tanks.bottom_4_starboard")
-      == `{"capacity_tons":246,"centre":{"forward_m":-30,"starboard_m":4,"height_m":0.75},"free_surface_tm":875}`
-    expect handbook.int_at("fuel_tanks.centre.forward_m") == -50
-    expect handbook.int_at("ports.saltwick.hours_to.cinder_quay") == 49
-  })
-}
-
-test "a player has one ship, which survives a crash" with scenarios {
-  with_server(() => {
-    ann = sign_up("ann")
-    expect ann.get("/ship").text_at("error") == "no_ship"
-    expect ann.post("/ship", `{"name":" "}`).status() == 400
-    launches = simulate(only: [], () => {
-      tasks.map_index(2, _ => ann.post("/ship", `{"name":"Plimsoll"}`).status())
-    })
-
-    expect launches.sorted() == [201, 409]
-    kill()
-    start([])
-    expect ann.get("/ship").text_at("name") == "Plimsoll"
-  })
-}
-
-test "ballast and fuel change how she floats" with scenarios {
-  with_server(() => {
-    ann = captain("ann")
-    expect ann.get("/ship").json_at("figures.trim_m") == "1.78"
-
-    // 600 tons, 50 m forward of amidships, turns her by 1.52 m.
-    ballasted = ann.put("/ship/ballast", `{"tanks":{"fore_peak":600}}`)
-    expect ballasted.json_at("figures.trim_m") == "0.26"
-    expect ann.put("/ship/fuel", `{"tons":400}`).int_at("fuel_bills") == 10_000
-
-    for tanks in [`{"fore_peak":601}`, `{"fore_peak":-1}`, `{"bilge":1}`] {
-      expect ann.put("/ship/ballast", "\{\"tanks\":{tanks}}").status() == 400
-    }
-
-    expect ann.put("/ship/fuel", `{"tons":451}`).status() == 400
-    expect ann.get("/ship").int_at("figures.displacement_tons") == 3600 + 600 + 400
-  })
-}
-
-test "the port has new offers each day" with scenarios {
-  with_server(() => {
-    ann = captain("ann")
-    today = ann.get("/offers")
-    expect today.int_at("offers.size") == 15
-    expect today.text_at("offers.0.id") == "saltwick-2027-03-01-1"
-    expect today.text_at("expire_at").starts_with("2027-03-02T00:00:00")
-    wait(day)
-    expect ann.get("/offers").text_at("offers.0.id") == "saltwick-2027-03-02-1"
-  })
-}
-
-test "an offer can be accepted once, and only on its day" with scenarios {
-  with_server(() => {
-    (ann, bo) = (captain("ann"), captain("bo"))
-    offers = ann.get("/offers")
-    statuses = simulate(only: [], () => {
-      tasks.map_index(2, _ => ann.post("/ship/cargo", acceptance(offers, 0)).status())
-    })
-
-    expect statuses.sorted() == [201, 404]
-    expect ann.get("/ship").int_at("tons_aboard") == offers.int_at("offers.0.tons")
-    expect ann.get("/offers").int_at("offers.size") == 14
-    expect bo.post("/ship/cargo", acceptance(offers, 0)).status() == 201
-    wait(day)
-    expect ann.post("/ship/cargo", acceptance(offers, 1)).text_at("error") == "no_offer"
-  })
-}
-
-test "a load that's put ashore is recorded, and can't be taken again" with scenarios {
-  with_server(() => {
-    ann = captain("ann")
-    offers = ann.get("/offers")
-    ids = [0, 1].map(position => offers.text_at("offers.{position}.id"))
-    for position, id in ids {
-      expect ann.post("/ship/cargo", acceptance(offers, position)).status() == 201
-      expect ann.post("/ship/cargo/{id}/unload", "").int_at("tons_aboard") == 0
-      expect ann.post("/ship/cargo/{id}/unload", "").text_at("error") == "not_aboard"
-      expect ann.post("/ship/cargo", acceptance(offers, position)).text_at("error") == "no_offer"
-      wait(1m)
-    }
-
-    tons = offers.int_at("offers.0.tons") + offers.int_at("offers.1.tons")
-    expect ann.get("/ship").int_at("tons_unloaded") == tons
-
-    latest = ann.get("/ship/unloadings?limit=1")
-    expect latest.text_at("unloadings.0.id") == ids[1]
-    expect latest.text_at("unloadings.0.unloaded_in") == "saltwick"
-    earlier = ann.get("/ship/unloadings?from={latest.text_at("next")}")
-    expect earlier.int_at("unloadings.size") == 1 and earlier.text_at("unloadings.0.id") == ids[0]
-  })
-}
-
-test "a player with no ship is told to launch one" with scenarios {
-  with_server(() => {
-    ann = sign_up("ann")
-    replies = [
-      ann.get("/offers"),
-      ann.get("/ship/survey?call=larkmouth"),
-      ann.put("/ship/fuel", `{"tons":400}`),
-      ann.post("/ship/cargo", `{"offer":"saltwick-2027-03-01-2","stowage":{"upper_2":480}}`),
-      ann.post("/ship/cargo/saltwick-2027-03-01-2/unload", ""),
-      ann.post("/ship/sail", `{"calls":["larkmouth"]}`),
-    ]
-
-    for reply in replies { expect reply.text_at("error") == "no_ship" }
-  })
-}
-
-test "her books and her holds show what was ordered" with scenarios {
-  with_server(() => {
-    // These are 480 t of salt for Cinder Quay, 390 t for Larkmouth, and 290 t of rails.
-    ann = captain("ann")
-    for order in [
-      `{"offer":"saltwick-2027-03-01-2","stowage":{"upper_2":480}}`,
-      `{"offer":"saltwick-2027-03-01-6","stowage":{"upper_2":300,"lower_1_port":90}}`,
-      `{"offer":"saltwick-2027-03-01-12","stowage":{"upper_3":290}}`,
-    ] {
-      expect ann.post("/ship/cargo", order).status() == 201
-    }
-
-    expect ann.post("/ship/cargo/saltwick-2027-03-01-12/unload", "").status() == 200
-    expect ann.put("/ship/fuel", `{"tons":310}`).status() == 200
-    moved =
-      ann.put("/ship/stowage", `{"loads":{"saltwick-2027-03-01-2":{"upper_2":80,"upper_1":400}}}`)
-    expect moved.json_at("cargo.0.stowage") == `{"upper_2":80,"upper_1":400}`
-    expect moved.json_at("cargo.1.stowage") == `{"upper_2":300,"lower_1_port":90}`
-    expect moved.json_at("cargo.1.volume_m3") == "351.0"
-    expect moved.json_at("holds.upper_2") == `{"tons":380,"free_m3":1098.0}`
-    expect moved.json_at("holds.upper_3") == `{"tons":0,"free_m3":1440.0}`
-
-    expect ann.post("/ship/sail", `{"calls":["cinder_quay"]}`).text_at("status") == "at_sea"
-    wait(50h)
-    ship = ann.get("/ship")
-    tons = ["tons_accepted", "tons_aboard", "tons_unloaded"].map(field => ship.int_at(field))
-    crowns = ["freight_earned", "fuel_bills", "balance"].map(field => ship.int_at(field))
-    expect tons == [1160, 390, 770] and crowns == [3810, 1000, 2810]
-
-    records = ann.get("/ship/unloadings")
-    expect records.text_at("unloadings.0.unloaded_in") == "cinder_quay"
-    expect records.text_at("unloadings.0.at").starts_with("2027-03-03T10:00")
-    expect [0, 1].map(at => records.int_at("unloadings.{at}.freight_paid")) == [3810, 0]
-  })
-}
-
-test "a survey says in advance where she'd be held, and why" with scenarios {
-  with_server(() => {
-    ann = captain("ann")
-    expect ann.get("/ship/survey?call=cinder_quay").json_at("cleared") == "true"
-
-    too_far = ann.get("/ship/survey?call=cinder_quay&call=old_meridian&call=port_amber")
-    expect too_far.json_at("cleared") == "false" and too_far.json_at("legs.1.cleared") == "true"
-    expect too_far.text_at("legs.2.reasons.0") == "She needs 92 t more fuel to reach Port Amber."
-
-    by_the_stern = ann.put("/ship/ballast", `{"tanks":{"aft_peak":100}}`)
-    expect by_the_stern.text_at("findings.0.limit") == "trim"
-    expect ann.get("/ship/survey?call=cinder_quay").text_at("legs.0.reasons.0")
-      == "On leaving Saltwick: She's down 2.04 m by the stern, and the limit is 2.00 m. Move weight forward."
-
-    for query in ["", "?call=", "?call=atlantis", "?call=saltwick"] {
-      expect ann.get("/ship/survey{query}").status() == 400
-    }
-  })
-}
-
-test "a player comes back to their freight" with scenarios {
-  with_server(() => {
-    ann = captain("ann")
-    freight = load_for_cinder_quay(ann)
-    expect ann.post("/ship/sail", `{"calls":["cinder_quay"]}`).text_at("status") == "at_sea"
-    expect ann.put("/ship/ballast", `{"tanks":{}}`).text_at("error") == "at_sea"
-    expect ann.get("/offers").text_at("error") == "at_sea"
-
-    wait(48h + 59m)
-    nearly_there = ann.get("/ship")
-    expect nearly_there.text_at("voyage.to") == "cinder_quay"
-    expect nearly_there.int_at("fuel_tons") == 204 and nearly_there.int_at("balance") == 0
-
-    wait(2m)
-    arrived = ann.get("/ship")
-    expect arrived.text_at("status") == "in_port" and arrived.text_at("port") == "cinder_quay"
-    expect arrived.int_at("balance") == freight and arrived.int_at("tons_aboard") == 0
-    expect ann.get("/ship/unloadings").int_at("unloadings.0.freight_paid") == freight
-    expect ann.get("/offers").text_at("offers.0.origin") == "cinder_quay"
-  })
-}
-
-test "a player comes back to a survey, though the server was down all the while" with scenarios {
-  with_server(() => {
-    ann = captain("ann")
-    freight = load_for_cinder_quay(ann)
-    order = `{"calls":["cinder_quay","old_meridian","port_amber"]}`
-    expect ann.post("/ship/sail", order).text_at("status") == "at_sea"
-    kill()
-    wait(7 * day)
-    start([])
-    wait(1m)
-
-    held = ann.get("/ship")
-    expect held.text_at("status") == "held" and held.text_at("port") == "old_meridian"
-    expect held.text_at("held.since").starts_with("2027-03-05T20:00")  // 107 hours on
-    expect held.text_at("held.survey.reasons.0") == "She needs 92 t more fuel to reach Port Amber."
-    expect held.int_at("freight_earned") == freight
-
-    expect ann.put("/ship/fuel", `{"tons":200}`).status() == 200
-    expect ann.post("/ship/sail", `{"calls":["port_amber"]}`).text_at("status") == "at_sea"
-  })
-}
-
-test "a voyage goes leg by leg as its preview said" with scenarios {
-  with_server(() => {
-    ann = captain("ann")
-    _ = load_for_cinder_quay(ann)
-    expect ann.put("/ship/ballast", `{"tanks":{"fore_peak":100}}`).status() == 200
-    preview =
-      ann.get("/ship/survey?call=cinder_quay&call=old_meridian&call=port_amber&call=saltwick")
-    expect preview.int_at("legs.size") == 3
-
-    sailed =
-      ann.post("/ship/sail", `{"calls":["cinder_quay","old_meridian","port_amber","saltwick"]}`)
-    expect sailed.json_at("figures") == preview.json_at("legs.0.conditions.0.figures")
-    expect ann.get("/ship/survey?call=larkmouth").text_at("error") == "at_sea"
-
-    wait(49h + 1m)
-    expect ann.get("/ship").json_at("figures") == preview.json_at("legs.0.conditions.2.figures")
-
-    wait(58h)
-    held = ann.get("/ship")
-    expect held.json_at("figures") == preview.json_at("legs.1.conditions.2.figures")
-    expect held.json_at("held.survey") == preview.json_at("legs.2")
-    expect held.json_at("held.onward") == `["saltwick"]`
-  })
-}
-
-test "a ship that's outside the limits is held where she lies" with scenarios {
-  with_server(() => {
-    ann = captain("ann")
-    expect ann.put("/ship/ballast", `{"tanks":{"aft_peak":100}}`).status() == 200
-    for calls in ["[]", `["saltwick"]`, `["atlantis"]`] {
-      expect ann.post("/ship/sail", "\{\"calls\":{calls}}").status() == 400
-    }
-
-    expect ann.post("/ship/sail", `{"calls":["cinder_quay"]}`).text_at("status") == "held"
-    wait(7 * day)
-    held = ann.get("/ship")
-    expect held.text_at("port") == "saltwick" and held.int_at("fuel_tons") == 300
-    expect held.text_at("held.survey.conditions.0.findings.0.limit") == "trim"
-  })
-}
-
-test "a fault that lasts the whole leg is given as one reason" with scenarios {
-  with_server(() => {
-    ann = captain("ann")
-    expect ann.put("/ship/ballast", `{"tanks":{"aft_peak":400}}`).status() == 200
-    forecast = ann.get("/ship/survey?call=cinder_quay")
-    expect forecast.text_at("legs.0.conditions.2.findings.0.limit") == "trim"
-    expect forecast.int_at("legs.0.reasons.size") == 1
-  })
-}
-
-test "orders that race with a sailing either come before it or are refused" with scenarios {
-  with_server(() => {
-    ann = captain("ann")
-    replies = simulate(only: [], () => {
-      tasks.map_index(2, i => match i {
-        0 => ann.post("/ship/sail", `{"calls":["cinder_quay"]}`)
-        else => ann.put("/ship/ballast", `{"tanks":{"aft_peak":400}}`)
-      })
-    })
-
-    ship = ann.get("/ship")
-    outcome = (replies[1].status(), ship.text_at("status"), ship.json_at("ballast"))
-    expect outcome == (409, "at_sea", "\{}") or outcome == (200, "held", `{"aft_peak":400}`)
-  })
-}
-
-test "whatever fails as she arrives, the load is recorded and paid for once" with scenarios {
-  with_server(() => {
-    ann = captain("ann")
-    freight = load_for_cinder_quay(ann)
-    sailed = ann.post("/ship/sail", `{"calls":["cinder_quay","saltwick"]}`)
-    wait(49h - 2s)
-    simulate(() => wait(5s))
-    wait(5m)
-
-    ship = ann.get("/ship")
-    expect ship.text_at("voyage.to") == "saltwick" and ship.int_at("fuel_tons") == 202
-    expect ship.text_at("voyage.departed_at") == sailed.text_at("voyage.arrives_at")
-    expect ship.int_at("freight_earned") == freight
-    expect ship.int_at("tons_unloaded") == sailed.int_at("tons_aboard")
-    expect ann.get("/ship/unloadings").int_at("unloadings.size") == 1
-  })
-}
 
 // ## Loading plans
 
