@@ -4,7 +4,8 @@ import settings
 import ./helpers/built
 import ./helpers/crowds { expect_all_can_play, fill, try_to_join }
 import ./helpers/players {
-  captain, entry, expect_status, fuel, launch, leaving, sailing, sign_in, stranger, take_loads,
+  Order, captain, entry, expect_refusal, expect_status, fuel, launch, leaving, sailing, sign_in,
+  stranger, take_loads,
 }
 
 fn restart(take server: exec.Child, memory: Setting) -> exec.Child {
@@ -20,6 +21,14 @@ fn expect_full(url: Url, name: Str) {
   if refused.body != unknown.body { panic("a refused name isn't like any unknown name") }
 }
 
+// A full game still refuses a taken name or a bad password as such, and is still healthy.
+fn expect_usual_replies(url: Url) {
+  expect_refusal(stranger(url), entry("/join", "ann"), 409, "taken")
+  weak = Order { method: "POST", path: "/join", body: `{"name":"late","password":"x"}` }
+  expect_refusal(stranger(url), weak, 400, "bad_password")
+  _ = expect_status(stranger(url), Order { method: "GET", path: "/healthz", body: "" }, 200)
+}
+
 fn main() {
   url = settings.url("URL") else panic("URL isn't set")
   var server = built.start(built.with_memory("128M"))
@@ -28,6 +37,7 @@ fn main() {
   crowd = fill(url, "crowd")
   if crowd.size < 2000 { panic("128M admitted only {crowd.size}") }
   expect_full(url, "late")
+  expect_usual_replies(url)
 
   ann = sign_in(url, "/login", "ann")
   _ = expect_status(ann, fuel(310, none), 200)

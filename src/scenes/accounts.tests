@@ -2,8 +2,10 @@
 import runtime
 import server/scenarios { anonymous, day, wait }
 import ./helpers {
-  acceptance, captain, give_every_order, load_for_cinder_quay, log_in, sign_up, with_server,
+  acceptance, captain, fault_of, fuel_log, give_every_order, load_for_cinder_quay, log_in, sign_up,
+  top_up, with_server,
 }
+import ./sample_plans { sailing_to, shuttle }
 
 // ## Joining
 
@@ -31,6 +33,38 @@ test "whatever fails, a join that's answered with a token has made its account" 
 }
 
 // ## Sessions
+
+test "a token lasts 30 days however much it's used, and a long route outlasts it" with scenarios {
+  with_server(() => {
+    ann = captain("ann")
+    expect top_up(ann, 300).status() == 200
+    expect ann.post("/ship/sail", sailing_to(shuttle(20))).text_at("status") == "at_sea"
+    for _ in 0..29 {
+      wait(day)
+      expect ann.get("/ship").status() == 200
+    }
+
+    wait(23h)
+    expect ann.get("/ship").status() == 200
+    wait(2h)
+    expect fault_of(ann.get("/ship")) == "401 bad_key"
+    wait(11 * day)
+    expect fuel_log(log_in("ann")) == ("in_port", "saltwick", 202, 156_800)
+  })
+}
+
+test "a player has 20 sessions at most" with scenarios {
+  with_server(() => {
+    first = captain("ann")
+    later = List.filled_by(20, _ => {
+      wait(1m)
+      log_in("ann")
+    })
+
+    expect first.get("/ship").status() == 401
+    for session in later { expect session.get("/ship").status() == 200 }
+  })
+}
 
 test "logging out leaves a ship and her records as they were" with scenarios {
   with_server(() => {
@@ -71,6 +105,18 @@ test "a ship sails on while her player is logged out" with scenarios {
 }
 
 // ## Leaving
+
+test "an account can be deleted without its password for just ten minutes" with scenarios {
+  with_server(() => {
+    (ann, bo) = (captain("ann"), captain("bo"))
+    wait(9m)
+    expect ann.delete("/me").status() == 204
+    wait(2m)
+    expect fault_of(bo.delete("/me")) == "403 bad_password"
+    expect fault_of(bo.call("DELETE", "/me", `{"password":"ann password"}`)) == "403 bad_password"
+    expect bo.get("/ship").text_at("name") == "Lucky bo"
+  })
+}
 
 test "an old session needs the password to delete the account" with scenarios {
   with_server(() => {

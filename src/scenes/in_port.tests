@@ -1,7 +1,8 @@
 // Launching a ship, and the orders that she takes in port, one at a time.
+import json
 import tasks
 import server/scenarios { anonymous, day, kill, start, wait }
-import ./helpers { acceptance, captain, sign_up, with_server }
+import ./helpers { acceptance, captain, fault_of, sign_up, with_server }
 
 test "anyone can read the handbook" with scenarios {
   with_server(() => {
@@ -30,6 +31,15 @@ test "a player has one ship, which survives a crash" with scenarios {
     kill()
     start([])
     expect ann.get("/ship").text_at("name") == "Plimsoll"
+  })
+}
+
+test "a ship's name has 60 characters at most, however many bytes they take" with scenarios {
+  with_server(() => {
+    ann = sign_up("ann")
+    expect ann.post("/ship", json.object().put("name", "é".repeat(61)).finish()).status() == 400
+    expect ann.post("/ship", json.object().put("name", "é".repeat(60)).finish()).status() == 201
+    expect fault_of(ann.post("/ship", `{"name":"Plimsoll"}`)) == "409 has_ship"
   })
 }
 
@@ -120,6 +130,20 @@ test "a load that's put ashore is recorded, and can't be taken again" with scena
     expect latest.text_at("unloadings.0.unloaded_in") == "saltwick"
     earlier = ann.get("/ship/unloadings?from={latest.text_at("next")}")
     expect earlier.int_at("unloadings.size") == 1 and earlier.text_at("unloadings.0.id") == ids[0]
+  })
+}
+
+test "a page has 1 to 200 unloadings, and is empty for a player with no ship" with scenarios {
+  with_server(() => {
+    ann = sign_up("ann")
+    for query in ["", "?limit=200", "?from=junk"] {
+      page = ann.get("/ship/unloadings{query}")
+      expect page.status() == 200 and page.body == `{"unloadings":[],"next":null}`
+    }
+
+    for limit in [0, 201] {
+      expect ann.get("/ship/unloadings?limit={limit}").status() == 400
+    }
   })
 }
 

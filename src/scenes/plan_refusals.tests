@@ -1,8 +1,8 @@
 // Which fault a trial or a plan is refused for, and in what words.
 import server/scenarios
 import ./helpers {
-  captain, captain_with_loads_2_and_4, fault_in, game_of, refusal_of, sign_up, trial, with_ids,
-  with_server,
+  captain, captain_with_loads_2_and_4, fault_in, fault_of, game_of, refusal_of, sign_up, trial,
+  with_ids, with_server,
 }
 import ./sample_plans { shuffle }
 
@@ -118,5 +118,21 @@ test "a malformed part is refused in its turn, and names its load" with scenario
     }
 
     expect game_of(ann) == before
+  })
+}
+
+test "a fault is given its whole path in the plan" with scenarios {
+  with_server(() => {
+    ann = captain("ann")
+    bracketed = refusal_of(ann, `{"restow": {"[a]": {"upper_1": -1}}}`)
+    expect bracketed.status() == 400 and bracketed.text_at("field") == "restow.[a].upper_1"
+    expect bracketed.text_at("message") == "restow.[a].upper_1: must be 0 to 20000"
+
+    no_port = refusal_of(ann, `{"calls": ["larkmouth", "atlantis"]}`)
+    expect fault_of(no_port) == "400 bad_request" and no_port.text_at("field") == "calls[1]"
+
+    unknown = refusal_of(ann, `{"accept": [{"offer": "x", "stowage": {}, "tons": 1}]}`)
+    expect fault_of(unknown) == "400 unknown_name"
+    expect unknown.text_at("message") == "x: accept[0].tons: isn't a known field"
   })
 }

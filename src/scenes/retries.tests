@@ -2,7 +2,7 @@
 import tasks
 import server/scenarios { anonymous, day, power_loss, start, wait }
 import ./helpers {
-  accept_with_key, acceptance, captain, give_every_order, sign_up, trial, with_server,
+  accept_with_key, acceptance, captain, fault_of, give_every_order, sign_up, trial, with_server,
 }
 
 test "for a day, a retry of any order gets its first reply and changes nothing" with scenarios {
@@ -43,6 +43,14 @@ test "a key gets a reply only for its own player, request and day" with scenario
     wait(1h)
     expect ann.put("/ship/fuel", `{"tons":330}`).status() == 200
     expect anns.put("/ship/fuel", `{"tons":320}`).int_at("fuel_tons") == 320
+  })
+}
+
+test "an order that's refused leaves its key free" with scenarios {
+  with_server(() => {
+    keyed = captain("ann").with_header("idempotency-key", "a")
+    expect fault_of(keyed.put("/ship/fuel", `{"tons": 299}`)) == "409 fuel_not_sold"
+    expect keyed.put("/ship/fuel", `{"tons": 310}`).status() == 200
   })
 }
 

@@ -1,7 +1,10 @@
 // Previewing a route, sailing it, and arriving or being held.
 import tasks
 import server/scenarios { day, kill, start, wait }
-import ./helpers { captain, load_for_cinder_quay, with_server }
+import ./helpers {
+  captain, carry_out, fault_of, load_for_cinder_quay, refusal_of, trial, with_server,
+}
+import ./sample_plans { sailing_to, shuttle }
 
 // ## Previews
 
@@ -75,6 +78,24 @@ test "a ship that's outside the limits is held where she lies" with scenarios {
     held = ann.get("/ship")
     expect held.text_at("port") == "saltwick" and held.int_at("fuel_tons") == 300
     expect held.text_at("held.survey.conditions.0.findings.0.limit") == "trim"
+  })
+}
+
+test "a route has 20 calls at most" with scenarios {
+  with_server(() => {
+    ann = captain("ann")
+    (longest, too_long) = (shuttle(20), shuttle(21))
+    expect ann.get("/ship/survey?call={too_long.join("&call=")}").status() == 400
+    expect refusal_of(ann, sailing_to(too_long)).status() == 400
+    expect ann.post("/ship/sail", sailing_to(too_long)).status() == 400
+
+    expect ann.get("/ship/survey?call={longest.join("&call=")}").status() == 200
+    expect trial(ann, sailing_to(longest)).status() == 200
+    refused = carry_out(ann, sailing_to(longest))
+    expect fault_of(refused) == "409 not_cleared"
+    expect refused.text_at("message")
+      == "Leg 4, from Cinder Quay to Saltwick, wouldn't be cleared. She needs 92 t more fuel to "
+        + "reach Saltwick."
   })
 }
 

@@ -1,15 +1,12 @@
 // Fills the built server's game with accounts.
-import json { Json }
 import random
 import settings
 import tasks
 import web
 import ./players {
-  Order, Ship, entry, expect_status, fuel, launch, list_to_port, sailing, send, sign_in, signed_in,
-  stranger, take_loads,
+  Order, Refusal, Ship, entry, expect_status, fuel, launch, list_to_port, sailing, send, sign_in,
+  signed_in, stranger, take_loads,
 }
-
-data Refusal is Json { error: Text, message: Text }
 
 // Returns none if the game says that it's full, and panics at any other refusal.
 pub fn try_to_join(url: Url, name: Str) -> web.Client? {

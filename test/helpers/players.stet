@@ -8,6 +8,7 @@ pub data Offer is Json { id: Text, tons: Int, volume_m3: F64 }
 data Offers is Json { offers: List<Offer> }
 data Acceptance is Json { offer: Text, stowage: Map<Text, Int> }
 pub data Ship is Json { cargo: List<Offer>, balance: Int }
+pub data Refusal is Json { error: Text, message: Text }
 
 pub data Order { method: Text, path: Url, body: Text, key: Text? = none }
 
@@ -36,6 +37,11 @@ pub fn expect_status(api: web.Client, order: Order, status: Int) -> web.Response
   }
 
   response
+}
+
+pub fn expect_refusal(api: web.Client, order: Order, status: Int, code: Str) {
+  refusal = expect_status(api, order, status).parse_json<Refusal>()
+  if refusal.error != code { panic("{order.path} got {refusal.error}, not {code}") }
 }
 
 // A request to join or to log in.
