@@ -29,7 +29,7 @@ fn drawn_order(edit rng: random.Rng, cargo: [Offer], number: Int) -> Order {
   key = "{number}-" + "k".repeat(if rng.below(20) == 0 { rng.below(10_000) } else { 0 })
   match rng.below(4) {
     0 => fuel(300, key)
-    1 => Order { method: "PUT", path: "/ship/ballast", body: list_to_port(rng.below(600)), key }
+    1 => list_to_port(rng.below(600), key)
     2 => Order { ..sailing, key }
     else => {
       loads = Map.of(cargo[..rng.below(cargo.size + 1)], load => (copy load.id, spread(load.tons)))
@@ -41,7 +41,7 @@ fn drawn_order(edit rng: random.Rng, cargo: [Offer], number: Int) -> Order {
 // Uses all of an account's keys, and retries each.
 fn flood(api: web.Client, seed: Int, is_fuel_only: Bool) {
   take_loads(api)
-  _ = expect_status(api, Order { method: "PUT", path: "/ship/ballast", body: list_to_port(0) }, 200)
+  _ = expect_status(api, list_to_port(0), 200)
   cargo = api.get_json<Ship>("/ship").cargo
   var rng = random.new(u64(seed))
   for number in 0..1000 {

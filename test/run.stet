@@ -7,47 +7,25 @@ import sha256
 import unix
 import web
 import ./helpers/built { start }
+import ./helpers/players {
+  Order, Ship, acceptance, captain, expect_status, open_offers, send, unloading,
+}
 
-data Login is Json { name: Text, password: Text }
-data Joined is Json { token: Text }
-data Offer is Json { id: Text, tons: Int }
-data Offers is Json { offers: List<Offer> }
-data Acceptance is Json { offer: Text, stowage: Map<Text, Int> }
 data SailingOrder is Json { calls: List<Text> }
 data Estimate is Json { hours: Int, fuel_bill: Int }
 data Trial is Json { estimate: Estimate }
-data Ship is Json { status: Text, tons_accepted: Int, tons_aboard: Int, tons_unloaded: Int }
-
-// Shares a load between the eight lower holds, with the odd tons on an upper deck.
-fn spread(tons: Int) -> Map<Text, Int> {
-  var stowage = Map<Text, Int>()
-  stowage["upper_2"] = tons % 8
-  for number in 1..=4 {
-    for side in ["port", "starboard"] { stowage["lower_{number}_{side}"] = tons / 8 }
-  }
-
-  stowage
-}
-
-fn status_of(api: web.Client, route: Url, body: Text) -> Int {
-  sent = api.send(route, web.Request { method: "POST", body: :bytes("application/json", body) })
-  :response(response) = sent else panic("{route} got no reply: {sent.describe()}")
-  response.status
-}
 
 // Accepts each of the day's offers and puts it ashore again, and returns their tons.
 fn handle_every_offer(api: web.Client) -> Int {
   var tons = 0
-  for offer in api.get_json<Offers>("/offers").offers {
-    acceptance = Acceptance { offer: offer.id, stowage: spread(offer.tons) }
-
+  for offer in open_offers(api) {
     // An offer lapses if midnight passes during the run.
-    if status_of(api, "/ship/cargo", json.encode(acceptance)) != 201 {
-      if api.get_json<Offers>("/offers").offers.has(offer) { panic("an open offer was refused") }
+    if send(api, acceptance(offer)).status != 201 {
+      if open_offers(api).has(offer) { panic("an open offer was refused") }
       continue
     }
 
-    _ = api.post_json<Ship>("/ship/cargo/{offer.id}/unload", "\{}")
+    _ = expect_status(api, unloading(offer), 200)
     tons += offer.tons
   }
 
@@ -59,10 +37,10 @@ fn send_largest_plans(api: web.Client) {
   (unloads, moves) = (items(32_000, id => id), items(23_000, id => "{id}:\{}"))
   acceptances = items(8_700, id => "\{\"offer\":{id},\"stowage\":\{}}")
   plans = ["\{\"unload\":[{unloads}]}", "\{\"restow\":\{{moves}}}", "\{\"accept\":[{acceptances}]}"]
-  routes: List<Url> = ["/ship/trial", "/ship/plan"]
+  paths: List<Url> = ["/ship/trial", "/ship/plan"]
   for plan in plans {
-    for route in routes {
-      if status_of(api, route, plan) != 404 { panic("loads that don't exist weren't refused") }
+    for path in paths {
+      _ = expect_status(api, Order { method: "POST", path, body: plan }, 404)
     }
   }
 }
@@ -91,11 +69,8 @@ fn saved_files() -> List<(Text, [u8; 32])> {
 
 fn main() {
   url = settings.url("URL") else panic("URL isn't set")
-  var api = web.Client { site: web.site(url) }, server = start()
-  login = Login { name: "ann", password: "a long password" }
-  token = api.post_json<Joined>("/join", json.encode(login)).token
-  api.auth = web.bearer_from_secret(copy token, url)
-  _ = api.post_json<Ship>("/ship", `{"name":"Plimsoll"}`)
+  var server = start()
+  api = captain(url, "ann")
 
   send_largest_plans(api)
   tons = handle_every_offer(api)
@@ -104,19 +79,15 @@ fn main() {
   order = json.encode(SailingOrder { calls: longest_route })
 
   // She'd buy 98 t at each call but the last: ten times at Cinder Quay, and nine at Saltwick.
-  _ = api.request("/ship/top-up", web.Request {
-    method: "PUT",
-    body: :bytes("application/json", `{"tons":300}`),
-  })
-
+  _ = expect_status(api, Order { method: "PUT", path: "/ship/top-up", body: `{"tons":300}` }, 200)
   if api.post_json<Trial>("/ship/trial", order).estimate
       != (Estimate { hours: 20 * 49, fuel_bill: 98 * (10 * 70 + 9 * 100) }) {
     panic("her standing order wouldn't take her along the longest route")
   }
 
   sailed = api.post_json<Ship>("/ship/sail", order)
-  if sailed
-      != (Ship { status: "at_sea", tons_accepted: tons, tons_aboard: 0, tons_unloaded: tons }) {
+  books = (sailed.tons_accepted, sailed.tons_aboard, sailed.tons_unloaded)
+  if sailed.status != "at_sea" or books != (tons, 0, tons) {
     panic("she didn't sail with her books in order")
   }
 

@@ -4,8 +4,8 @@ import settings
 import tasks
 import web
 import ./players {
-  Order, Refusal, Ship, entry, expect_status, fuel, launch, list_to_port, sailing, send, sign_in,
-  signed_in, stranger, take_loads,
+  Refusal, Ship, entry, expect_status, fuel, launch, list_to_port, sailing, send, sign_in,
+  signed_in, stranger, take_loads, unloading,
 }
 
 // Returns none if the game says that it's full, and panics at any other refusal.
@@ -47,19 +47,11 @@ fn play(url: Url, name: Str, api: web.Client, edit rng: random.Rng) {
   take_loads(api)
   if rng.below(odds) == 0 {
     load = api.get_json<Ship>("/ship").cargo[0]
-    _ = expect_status(
-      api,
-      Order { method: "POST", path: "/ship/cargo/{load.id}/unload", body: "" },
-      200,
-    )
+    _ = expect_status(api, unloading(load), 200)
   }
 
   if rng.below(odds) == 0 {
-    _ = expect_status(
-      api,
-      Order { method: "PUT", path: "/ship/ballast", body: list_to_port(1) },
-      200,
-    )
+    _ = expect_status(api, list_to_port(1), 200)
     _ = expect_status(api, sailing, 200)
   }
 

@@ -7,8 +7,16 @@ data Joined is Json { token: Text }
 pub data Offer is Json { id: Text, tons: Int, volume_m3: F64 }
 data Offers is Json { offers: List<Offer> }
 data Acceptance is Json { offer: Text, stowage: Map<Text, Int> }
-pub data Ship is Json { cargo: List<Offer>, balance: Int }
 pub data Refusal is Json { error: Text, message: Text }
+
+pub data Ship is Json {
+  status: Text,
+  cargo: List<Offer>,
+  tons_accepted: Int,
+  tons_aboard: Int,
+  tons_unloaded: Int,
+  balance: Int,
+}
 
 pub data Order { method: Text, path: Url, body: Text, key: Text? = none }
 
@@ -78,8 +86,10 @@ pub fn captain(url: Url, name: Str, take key: Text? = none) -> web.Client {
   api
 }
 
+pub fn open_offers(api: web.Client) -> List<Offer> { api.get_json<Offers>("/offers").offers }
+
 pub fn smallest_offer(api: web.Client) -> Offer {
-  api.get_json<Offers>("/offers").offers.min_by(it => it.volume_m3) else panic("there's no offer")
+  open_offers(api).min_by(it => it.volume_m3) else panic("there's no offer")
 }
 
 // Shares a load between all twelve holds, by their sizes.
@@ -100,6 +110,10 @@ pub fn acceptance(offer: Offer, take key: Text? = none) -> Order {
   Order { method: "POST", path: "/ship/cargo", body, key }
 }
 
+pub fn unloading(load: Offer) -> Order {
+  Order { method: "POST", path: "/ship/cargo/{load.id}/unload", body: "" }
+}
+
 // Takes the ten smallest loads, or on a day of bulky offers as many as fit.
 pub fn take_loads(api: web.Client) {
   var volume = 0.0
@@ -111,8 +125,10 @@ pub fn take_loads(api: web.Client) {
   }
 }
 
-pub fn list_to_port(fore_peak: Int) -> Text {
+// Ballast that gives her too much of a list to sail.
+pub fn list_to_port(fore_peak: Int, take key: Text? = none) -> Order {
   var tanks = json.object().put("fore_peak", fore_peak)
   for number in 1..=4 { tanks = tanks.put("bottom_{number}_port", 246) }
-  json.object().object("tanks", tanks).finish()
+  body = json.object().object("tanks", tanks).finish()
+  Order { method: "PUT", path: "/ship/ballast", body, key }
 }
