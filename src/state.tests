@@ -7,6 +7,7 @@ import ./hull { Hold, Tank }
 import ./limits
 import ./loading_plan { Acceptance, NotCleared }
 import ./survey { Route }
+import /test/helpers/stowing { spread }
 
 // Returns the name of the rule that `player` would break by making this edit.
 fn broken_rule(before: State, player: Str, make_edit: fn(edit State)) -> Text? {
@@ -191,21 +192,13 @@ type Move =
   | sail(Port, Port)
   | deliver(Pick)
 
-// Shares a load evenly between all twelve holds, with the odd tons on the centreline.
-fn evenly(tons: Int) -> Stowage {
-  Map.of(
-    Hold.all,
-    hold => (hold, hull.Tons(tons / 12 + if hold == :upper_2 { tons % 12 } else { 0 })),
-  )
-}
-
 fn make_move(edit state: State, tx: Tx, move: Move) {
   now_ship = state.ships.get("ann") else panic("Ann has a ship")
   cargo = now_ship.lading.cargo
   match move {
     :accept(pick) => {
       offer = market.offers(now_ship.port, tx.now)[pick]
-      _ = state.accept(tx, offer.id, evenly(offer.tons))
+      _ = state.accept(tx, offer.id, spread(offer.tons))
     }
     :restow(pick, hold) => if cargo.get(pick % 3) is some(load) {
       plan = Map.of_pairs([(copy load.offer.id, stow([(hold, load.offer.tons)]))])
@@ -347,15 +340,15 @@ fn set_up(edit state: State, now: Moment, draft: Draft) -> Plan {
   for at, fate in draft.fates {
     offer = market.offers(:saltwick, now)[(draft.first_offer + 4 * at) % 15]
     if fate is :kept | :unloaded | :restowed(_) | :spread_out {
-      change(edit state, now, (after, tx) => _ = after.accept(tx, offer.id, evenly(offer.tons)))
+      change(edit state, now, (after, tx) => _ = after.accept(tx, offer.id, spread(offer.tons)))
     }
 
     match fate {
       :kept | :left => {}
       :unloaded => plan.unload.push(offer.id)
       :restowed(hold) => moves[offer.id] = stow([(hold, offer.tons)])
-      :spread_out => moves[offer.id] = evenly(offer.tons)
-      :accepted => plan.accept.push(Acceptance { offer: offer.id, stowage: evenly(offer.tons) })
+      :spread_out => moves[offer.id] = spread(offer.tons)
+      :accepted => plan.accept.push(Acceptance { offer: offer.id, stowage: spread(offer.tons) })
       :accepted_in(hold) =>
         plan.accept.push(Acceptance { offer: offer.id, stowage: stow([(hold, offer.tons)]) })
     }
@@ -443,7 +436,7 @@ test "one plan can handle the most loads that she can hold" {
   before = copy state
   plan = Plan {
     unload: List.filled_by(120, number => "{32 + number}"),
-    restow: Map.of_pairs(List.filled_by(32, number => ("{number}", evenly(200)))),
+    restow: Map.of_pairs(List.filled_by(32, number => ("{number}", spread(200)))),
     calls: Route([:cinder_quay]),
   }
 

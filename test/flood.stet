@@ -8,14 +8,16 @@ import random
 import settings
 import tasks
 import web
+import /src/lading { Stowage }
 import ./helpers/built
 import ./helpers/crowds { fill, try_to_join }
 import ./helpers/players {
   Offer, Order, Ship, acceptance, captain, expect_status, fuel, leaving, list_to_port, sailing,
-  sign_in, smallest_offer, spread, take_loads,
+  sign_in, smallest_offer, take_loads,
 }
+import ./helpers/stowing { spread }
 
-data StowagePlan is Json { loads: Map<Text, Map<Text, Int>> }
+data StowagePlan is Json { loads: Map<Text, Stowage> }
 
 fn expect_first_reply(api: web.Client, order: Order, first: web.Response) {
   if expect_status(api, order, first.status).body != first.body {

@@ -5,9 +5,8 @@ import server/access_test { Customer }
 import server/request_search
 import server/scenarios { anonymous, wait }
 import server/two_worlds
-import ./helpers {
-  acceptance, captain, carry_out, log_in, sign_up, spread, top_up, trial, with_server,
-}
+import ./helpers { acceptance, captain, carry_out, log_in, sign_up, top_up, trial, with_server }
+import /test/helpers/stowing { spread }
 
 fn set_up_customer(name: Str) -> Customer {
   (owner, spare) = (captain(name), log_in(name))
@@ -26,7 +25,7 @@ fn set_up_customer(name: Str) -> Customer {
   for position in 0..2 {
     expect owner.post("/ship/cargo", acceptance(offers, position)).status() == 201
     load = "offers.{position}"
-    plan = plan.object(offers.text_at("{load}.id"), spread(offers.int_at("{load}.tons")))
+    plan = plan.put(offers.text_at("{load}.id"), spread(offers.int_at("{load}.tons")))
   }
 
   expect owner.put("/ship/stowage", json.object().object("loads", plan).finish()).status() == 200
@@ -82,7 +81,9 @@ test "nobody else can tell what Ann carries, has unloaded or has earned" with sc
 
       expect ann.post("/ship/cargo/{offers.text_at("offers.1.id")}/unload", "").status() == 200
       expect top_up(ann, 300).status() == 200
-      ann.post("/ship/sail", `{"calls":["cinder_quay","saltwick"]}`)
+      sailed = ann.post("/ship/sail", `{"calls":["cinder_quay","saltwick"]}`)
+      expect sailed.text_at("status") == "at_sea"
+      sailed
     })
 
     // Bo handles the loads that she has aboard or has put ashore, and one that she didn't take.
@@ -96,8 +97,7 @@ test "nobody else can tell what Ann carries, has unloaded or has earned" with sc
     }
 
     expect bo.post("/ship/cargo/{offers.text_at("offers.1.id")}/unload", "").status() == 200
-    plan =
-      json.object().object(offers.text_at("offers.0.id"), spread(offers.int_at("offers.0.tons")))
+    plan = json.object().put(offers.text_at("offers.0.id"), spread(offers.int_at("offers.0.tons")))
     expect bo.put("/ship/stowage", json.object().object("loads", plan).finish()).status() == 200
     expect bo.put("/ship/ballast", `{"tanks":{"fore_peak":100}}`).status() == 200
     expect bo.put("/ship/fuel", `{"tons":320}`).status() == 200

@@ -3,6 +3,7 @@
 import json
 import server/scenarios { Reply, TestClient, anonymous, as_user }
 import ../main
+import /test/helpers/stowing { spread }
 
 pub fn with_server(scenario: fn()) { scenarios.run(main.main, scenario) }
 
@@ -49,21 +50,11 @@ pub fn captain_with_loads_2_and_4(name: Str) -> TestClient {
 // A scene may write "#4" for the ID of the day's fourth load at Saltwick.
 pub fn with_ids(text: Str) -> Text { text.replace("#", "saltwick-2027-03-01-") }
 
-// Shares a load between the eight lower holds, with the odd tons on an upper deck.
-pub fn spread(tons: Int) -> json.Writer {
-  var stowage = json.object().put("upper_2", tons % 8)
-  for number in 1..=4 {
-    for side in ["port", "starboard"] { stowage = stowage.put("lower_{number}_{side}", tons / 8) }
-  }
-
-  stowage
-}
-
 // A request to accept the offer that's at this position in a list of them.
 pub fn acceptance(offers: Reply, position: Int) -> Text {
   json.object()
     .put("offer", offers.text_at("offers.{position}.id"))
-    .object("stowage", spread(offers.int_at("offers.{position}.tons")))
+    .put("stowage", spread(offers.int_at("offers.{position}.tons")))
     .finish()
 }
 

@@ -1,12 +1,14 @@
 // Plays the game on the built server, and panics at a reply that isn't the one expected.
 import json { Json }
 import web
+import /src/lading { Stowage }
+import ./stowing { spread }
 
 data Login is Json { name: Text, password: Text }
 data Joined is Json { token: Text }
 pub data Offer is Json { id: Text, tons: Int, volume_m3: F64 }
 data Offers is Json { offers: List<Offer> }
-data Acceptance is Json { offer: Text, stowage: Map<Text, Int> }
+data Acceptance is Json { offer: Text, stowage: Stowage }
 pub data Refusal is Json { error: Text, message: Text }
 
 pub data Ship is Json {
@@ -90,19 +92,6 @@ pub fn open_offers(api: web.Client) -> List<Offer> { api.get_json<Offers>("/offe
 
 pub fn smallest_offer(api: web.Client) -> Offer {
   open_offers(api).min_by(it => it.volume_m3) else panic("there's no offer")
-}
-
-// Shares a load between all twelve holds, by their sizes.
-pub fn spread(tons: Int) -> Map<Text, Int> {
-  var stowage = Map<Text, Int>()
-  for number in 1..=4 {
-    stowage["upper_{number}"] = tons * 9 / 76
-    for side in ["port", "starboard"] { stowage["lower_{number}_{side}"] = tons * 5 / 76 }
-  }
-
-  odd_tons = tons - stowage.values().sum()
-  stowage.get_or_insert("upper_2", 0) += odd_tons
-  stowage
 }
 
 pub fn acceptance(offer: Offer, take key: Text? = none) -> Order {
