@@ -219,7 +219,7 @@ change the reply that's kept for your retry. A preview uses only your own ship.
   standing order.
 - The proofs don't cover signing in, reading a request or writing a reply, or that a route acts for
   the player who called it.
-- The limits are as src/seaworthy.stet states them, and the spaces as src/plans.stet does. The
+- The limits are as src/proofs/seaworthy.stet states them, and the spaces as src/proofs/drawings.stet does. The
   chart's hours, depths and fuel prices, the holds' volumes, and the room that each kind of cargo
   takes are taken as given.
 - The proofs cover only work that runs to its end, and trust the store to keep what it's given.

@@ -3,8 +3,8 @@ import error
 import ./chart { Port }
 import ./hull { CubicMetres, Fuel, Hold, Tank, Tons }
 import ./market { Offer }
-import ./plans { held, water }
-import ./seaworthy
+import ./proofs/drawings { held, water }
+import ./proofs/seaworthy
 import ./stability { Figures, Weights }
 
 // The seawater in each tank. One that isn't listed is empty.
@@ -102,10 +102,10 @@ pub fn Lading.weights(self) -> Weights {
       + Tank.all.sum(tank => Int(@ballast.get(tank) else 0))
 
   // Each ton acts where its hold or tank is: along her, across her and above her keel.
-  claim plans.is_spread_along(result, self)
-  claim result.heeling_moment_tm == 4 * plans.tons_to_starboard(self)
-  claim result.height_moment_tcm == plans.height_moment(self)
-  claim result.free_surface_tm == Tank.all.sum(tank => plans.slosh(self, tank))
+  claim drawings.is_spread_along(result, self)
+  claim result.heeling_moment_tm == 4 * drawings.tons_to_starboard(self)
+  claim result.height_moment_tcm == drawings.height_moment(self)
+  claim result.free_surface_tm == Tank.all.sum(tank => drawings.slosh(self, tank))
 
   proof holds_add_up(@cargo)
   var weights = Weights.light_ship()
@@ -143,7 +143,7 @@ spec fn has_weighed(weights: Weights, aboard: Lading, holds: [Hold], tanks: [Tan
       == 3600 * 700
         + holds.sum(it => held(aboard.cargo, it) * it.height_cm)
         + tanks.sum(it => water(aboard, it) * it.height_cm)
-    and weights.free_surface_tm == tanks.sum(it => plans.slosh(aboard, it))
+    and weights.free_surface_tm == tanks.sum(it => drawings.slosh(aboard, it))
 }
 
 spec fn has_weighed_section(

@@ -239,7 +239,7 @@ pub fn estimate(cargo: [Load], legs: [Survey]) -> Estimate {
   Estimate { hours, fuel_burned: hull.fuel_per_hour * hours, top_up_bill, freight, undelivered }
 }
 
-// src/preview.stet proves that these are what she gets by sailing those legs.
+// src/proofs/voyages.stet proves that these are what she gets by sailing those legs.
 
 pub spec fn hours_over(legs: [Survey]) -> Int {
   legs.sum(leg => chart.hours_between(leg.from, leg.to))

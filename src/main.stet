@@ -12,7 +12,7 @@ import server/saved_state
 import server/saved_state_disk
 import ./accounts
 import ./capacity
-import ./preview
+import ./proofs/voyages  // so that it's proved
 import ./refusals
 import ./routes
 import ./state { database }

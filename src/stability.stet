@@ -5,7 +5,7 @@
 import json { Json }
 import ./chart { Metres }
 import ./hull { Fuel, Place, length_m, section_count, section_length_m, tons_per_metre }
-import ./seaworthy
+import ./proofs/seaworthy
 
 pub type Degrees = Decimal(1)
 

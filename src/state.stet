@@ -1,6 +1,6 @@
 // The stored data, and the rules that every change to it follows. The tables are private, so a
 // route reaches only the rows of the player who called it.
-part privacy, trial_holds
+part proofs/privacy, proofs/trials
 
 import error
 import sha256
@@ -12,6 +12,7 @@ import server/store
 import ./lading { Stowage, has_each_once }
 import ./loading_plan { Plan, Trial }
 import ./market { Offer }
+import ./proofs/outcomes { outcome }
 import ./ship { Ship, ShipName, Unloading }
 import ./survey
 

@@ -5,8 +5,8 @@ import ./chart { Port }
 import ./hull { Fuel }
 import ./lading { Lading }
 import ./limits { Limit }
-import ./plans
-import ./seaworthy { is_safe_at, is_seaworthy }
+import ./proofs/drawings
+import ./proofs/seaworthy { is_safe_at, is_seaworthy }
 import ./stability { Figures }
 
 // `discharged` is after the cargo for the port of arrival has come off. She gets there with nobody
@@ -79,12 +79,12 @@ pub proof fn clear_all_the_way(aboard: Lading, from: Port, to: Port, burned: Int
 // side than on the other. This is stated in tons aboard, and not in the survey's own figures.
 pub proof fn never_overladen_or_lopsided(aboard: Lading, from: Port, to: Port) {
   require of_leg(aboard, from, to).is_clear()
-  require every tank: hull.Tank { plans.water(aboard, tank) <= tank.capacity }
+  require every tank: hull.Tank { drawings.water(aboard, tank) <= tank.capacity }
   claim aboard.fuel
       + aboard.cargo.sum(load => Int(load.offer.tons))
-      + hull.Tank.all.sum(tank => plans.water(aboard, tank))
+      + hull.Tank.all.sum(tank => drawings.water(aboard, tank))
     <= 10_176
-  claim plans.tons_to_starboard(aboard).abs() <= 400
+  claim drawings.tons_to_starboard(aboard).abs() <= 400
 
   // She's stiffest at her load line, with her fuel and bottom tanks full and the rest stowed low.
   spec weights = aboard.weights()

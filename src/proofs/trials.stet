@@ -1,5 +1,5 @@
-// Proves that a plan is carried out as its trial showed, or else not at all. src/preview.stet goes
-// on to the voyage. Nothing calls this code.
+// Proves that a plan is carried out as its trial showed, or else not at all.
+// src/proofs/voyages.stet goes on to the voyage. Nothing calls this code.
 part of state
 
 pub fn plan_follows_trial(

@@ -2,12 +2,6 @@
 // offers, the trial and the kept reply that a player is shown. Nothing calls this code.
 part of state
 
-type Outcome<T> = replied(T) | refused(error.Error)
-
-fn outcome<T>(read_state: fn() -> T fails error.Error) -> Outcome<T> {
-  :replied(read_state() catch refusal { return :refused(refusal) })
-}
-
 // Gives another player any ship or none, any record of one load or none, and any kept reply or
 // none. `fails nothing` makes sure that refusals are caught and compared too.
 pub fn others_are_hidden(

@@ -1,7 +1,7 @@
 // What "within the limits" means, for the proofs. It has its own numbers, never rounds, and shares
 // no arithmetic with the code that's proved against it. Keep the two apart.
-import ./chart { Port }
-import ./stability { Weights }
+import ../chart { Port }
+import ../stability { Weights }
 
 pub spec fn displacement(weights: Weights, fuel: Int) -> Int {
   tons = weights.section_tons

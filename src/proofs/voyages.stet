@@ -1,10 +1,10 @@
 // Proves that a voyage goes just as its preview and its estimate said. Nothing calls this code:
 // main imports it so that it's proved.
-import ./lading { Lading }
-import ./loading_plan { cargo_after, freight_over, hours_over, top_ups_over }
-import ./ship { Ship }
-import ./survey { Route, Survey, aboard_after, port_after }
-import ./chart
+import ../lading { Lading }
+import ../loading_plan { cargo_after, freight_over, hours_over, top_ups_over }
+import ../ship { Ship }
+import ../survey { Route, Survey, aboard_after, port_after }
+import ../chart
 
 // Previews a route, and then sails it to its end, as the routes and the job of arrivals do.
 pub fn voyage_follows_preview(edit ship: Ship, route: Route, now: Moment) -> Bool fails nothing {

@@ -1,8 +1,8 @@
 // Where each hold and tank puts its weight, for the proofs. It names every space and has its own
 // numbers, so it shares nothing with hull's tables or the code that reads them. Keep them apart.
-import ./hull { Hold, Tank }
-import ./lading { Lading, Load }
-import ./stability { Weights }
+import ../hull { Hold, Tank }
+import ../lading { Lading, Load }
+import ../stability { Weights }
 
 pub spec fn held(cargo: [Load], hold: Hold) -> Int {
   cargo.sum(load => Int(load.stowage.get(hold) else 0))
