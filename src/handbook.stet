@@ -1,4 +1,5 @@
-// All that a player needs to plan a stowage by hand: the hull, the limits, the goods and the chart.
+// All that a player needs to work out a stowage by hand: the hull, the limits, the goods and the
+// chart.
 import json { Json }
 import ./chart { Metres, Port }
 import ./hull { CubicMetres, Hold, Place, Tank }

@@ -50,11 +50,11 @@ fn list_offers(caller: SignedIn<Text>, request: Request) -> views.OffersView {
   database.read(request, state => views.of_offers(state.offers_for(caller, now), now))
 }
 
-data BallastPlan is Json { tanks: Ballast }
+data BallastOrder is Json { tanks: Ballast }
 
-fn set_ballast(caller: SignedIn<Text>, request: Request, plan: BallastPlan) -> Response {
+fn set_ballast(caller: SignedIn<Text>, request: Request, order: BallastOrder) -> Response {
   replies.write(request, caller, 200, (state, tx) => {
-    state.command(tx, ship => ship.set_ballast(plan.tanks))
+    state.command(tx, ship => ship.set_ballast(order.tanks))
   })
 }
 
@@ -78,11 +78,11 @@ fn accept(caller: SignedIn<Text>, request: Request, acceptance: Acceptance) -> R
   })
 }
 
-data StowagePlan is Json { loads: Map<Text, Stowage> }
+data StowageOrder is Json { loads: Map<Text, Stowage> }
 
-fn restow(caller: SignedIn<Text>, request: Request, plan: StowagePlan) -> Response {
+fn restow(caller: SignedIn<Text>, request: Request, order: StowageOrder) -> Response {
   replies.write(request, caller, 200, (state, tx) => {
-    state.command(tx, ship => ship.restow(plan.loads))
+    state.command(tx, ship => ship.restow(order.loads))
   })
 }
 

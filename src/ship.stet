@@ -132,10 +132,10 @@ pub fn Ship.set_top_up(edit self, level: Fuel) {
   @top_up = level
 }
 
-// A load goes aboard as it's accepted. In port it only has to fit, so that a player can work toward
-// a plan that's within the limits a step at a time.
+// A load goes aboard as it's accepted. In port it only has to fit, so that a player can bring her
+// within the limits a step at a time.
 pub fn Ship.accept(edit self, offer: Offer, take stowage: Stowage) {
-  // In port, a load is taken exactly when the plan places every ton and each hold has the room.
+  // In port, a load is taken exactly when the order places every ton and each hold has the room.
   claim succeeds
     == (old @status is not :at_sea(_)
       and Hold.all.sum(hold => Int((old stowage).get(hold) else 0)) == offer.tons
@@ -159,8 +159,8 @@ pub fn Ship.accept(edit self, offer: Offer, take stowage: Stowage) {
   @tons_accepted += offer.tons
 }
 
-// Moves the loads that the plan names, all at once, so that two can swap full holds.
-pub fn Ship.restow(edit self, plan: Map<Text, Stowage>) {
+// Moves the named loads, all at once, so that two can swap full holds.
+pub fn Ship.restow(edit self, moves: Map<Text, Stowage>) {
   // The same loads stay aboard, on the same terms.
   claim @lading.cargo.size == old @lading.cargo.size
   claim every at in 0..@lading.cargo.size {
@@ -169,33 +169,35 @@ pub fn Ship.restow(edit self, plan: Map<Text, Stowage>) {
 
   claim if succeeds { lading.has_room(@lading.cargo) } else { identical(self, old self) }
 
-  // In port, a plan is carried out exactly when it places every ton of the loads that it names, and
-  // the holds have the room. Those loads go where it says, and the rest stay where they are.
+  // In port, the moves are made exactly when they place every ton of the loads that they name, and
+  // the holds have the room. Those loads go where they're sent, and the rest stay where they are.
   claim if has_each_once(old @lading.cargo) {
-    succeeds == (old @status is not :at_sea(_) and is_workable(plan, old @lading.cargo))
+    succeeds == (old @status is not :at_sea(_) and are_workable(moves, old @lading.cargo))
   }
 
   claim if has_each_once(old @lading.cargo) and succeeds {
     every at in 0..@lading.cargo.size {
-      @lading.cargo[at].stowage == planned_stowage(plan, (old @lading.cargo)[at])
+      @lading.cargo[at].stowage == moved_stowage(moves, (old @lading.cargo)[at])
     }
   }
 
   @check_in_port()
   var cargo = @lading.cargo
-  for id, stowage in plan {
+  for id, stowage in moves {
     invariant cargo.size == @lading.cargo.size
     invariant every at in 0..cargo.size { cargo[at].offer == @lading.cargo[at].offer }
     invariant if has_each_once(@lading.cargo) {
       every at, load in @lading.cargo {
         identical(
           cargo[at].stowage,
-          if _rest.has(load.offer.id) { load.stowage } else { planned_stowage(plan, load) },
+          if _rest.has(load.offer.id) { load.stowage } else { moved_stowage(moves, load) },
         )
       }
     }
 
-    invariant every named, parts in plan { _rest.has(named) or places(@lading.cargo, named, parts) }
+    invariant every named, parts in moves {
+      _rest.has(named) or places(@lading.cargo, named, parts)
+    }
 
     at = cargo.find_where(load => load.offer.id == id) else fail not_aboard()
     prove if has_each_once(@lading.cargo) {
@@ -206,29 +208,29 @@ pub fn Ship.restow(edit self, plan: Map<Text, Stowage>) {
       lading.places_every_ton(stowage, cargo[at].offer)
     }
 
-    prove if is_workable(plan, @lading.cargo) { places(@lading.cargo, id, stowage) }
+    prove if are_workable(moves, @lading.cargo) { places(@lading.cargo, id, stowage) }
     cargo[at] = Load.stowed(cargo[at].offer, stowage)
   }
 
   prove every hold in Hold.all {
     if has_each_once(@lading.cargo) {
-      lading.space_used(cargo, hold) == planned_space(plan, @lading.cargo, hold)
+      lading.space_used(cargo, hold) == moved_space(moves, @lading.cargo, hold)
     }
   } by {
-    space_as_planned(plan, @lading.cargo, cargo, hold)
+    space_as_moved(moves, @lading.cargo, cargo, hold)
   }
 
   check_room(cargo)
   @lading.cargo = cargo
 }
 
-spec fn planned_stowage(plan: Map<Text, Stowage>, load: Load) -> Stowage {
-  plan.get(load.offer.id) else load.stowage
+spec fn moved_stowage(moves: Map<Text, Stowage>, load: Load) -> Stowage {
+  moves.get(load.offer.id) else load.stowage
 }
 
-spec fn is_workable(plan: Map<Text, Stowage>, cargo: [Load]) -> Bool {
-  (every id, stowage in plan { places(cargo, id, stowage) })
-    and every hold in Hold.all { planned_space(plan, cargo, hold) <= hold.capacity.units }
+spec fn are_workable(moves: Map<Text, Stowage>, cargo: [Load]) -> Bool {
+  (every id, stowage in moves { places(cargo, id, stowage) })
+    and every hold in Hold.all { moved_space(moves, cargo, hold) <= hold.capacity.units }
 }
 
 // That load is aboard, and this stowage has a place for every ton of it.
@@ -238,22 +240,22 @@ spec fn places(cargo: [Load], id: Text, stowage: Stowage) -> Bool {
   }
 }
 
-spec fn planned_space(plan: Map<Text, Stowage>, cargo: [Load], hold: Hold) -> Int {
+spec fn moved_space(moves: Map<Text, Stowage>, cargo: [Load], hold: Hold) -> Int {
   cargo.sum(
-    load => load.offer.commodity.space.units * (planned_stowage(plan, load).get(hold) else 0)
+    load => load.offer.commodity.space.units * (moved_stowage(moves, load).get(hold) else 0)
   )
 }
 
-proof fn space_as_planned(plan: Map<Text, Stowage>, was: [Load], now: [Load], hold: Hold) {
+proof fn space_as_moved(moves: Map<Text, Stowage>, was: [Load], now: [Load], hold: Hold) {
   require now.size == was.size
   require every at, load in was {
-    now[at].offer == load.offer and identical(now[at].stowage, planned_stowage(plan, load))
+    now[at].offer == load.offer and identical(now[at].stowage, moved_stowage(moves, load))
   }
 
-  claim lading.space_used(now, hold) == planned_space(plan, was, hold)
+  claim lading.space_used(now, hold) == moved_space(moves, was, hold)
 
   if was.size > 0 {
-    space_as_planned(plan, was[..was.size - 1], now[..now.size - 1], hold)
+    space_as_moved(moves, was[..was.size - 1], now[..now.size - 1], hold)
   }
 }
 

@@ -60,7 +60,7 @@ test "a hold takes loads until its space is used up" {
   ship.accept(load_for(:larkmouth, 250), stow([(:lower_1_port, 250)]))  // 700 m³ and 100 m³
 }
 
-test "two loads can swap full holds, but a bad plan moves nothing" {
+test "two loads can swap full holds, but a bad order moves nothing" {
   var ship = Ship("Plimsoll")
   (first, second) = (load_for(:larkmouth, 2000), load_for(:port_amber, 2000))
   (to_port, to_starboard) = (stow([(:lower_1_port, 2000)]), stow([(:lower_1_starboard, 2000)]))

@@ -201,8 +201,8 @@ fn make_move(edit state: State, tx: Tx, move: Move) {
       _ = state.accept(tx, offer.id, spread(offer.tons))
     }
     :restow(pick, hold) => if cargo.get(pick % 3) is some(load) {
-      plan = Map.of_pairs([(copy load.offer.id, stow([(hold, load.offer.tons)]))])
-      _ = state.command(tx, it => it.restow(plan))
+      moves = Map.of_pairs([(copy load.offer.id, stow([(hold, load.offer.tons)]))])
+      _ = state.command(tx, it => it.restow(moves))
     }
     :put_ashore(pick) => if cargo.get(pick % 3) is some(load) {
       _ = state.put_ashore(tx, load.offer.id)

@@ -17,7 +17,7 @@ import ./helpers/players {
 }
 import ./helpers/stowing { spread }
 
-data StowagePlan is Json { loads: Map<Text, Stowage> }
+data StowageOrder is Json { loads: Map<Text, Stowage> }
 
 fn expect_first_reply(api: web.Client, order: Order, first: web.Response) {
   if expect_status(api, order, first.status).body != first.body {
@@ -35,7 +35,7 @@ fn drawn_order(edit rng: random.Rng, cargo: [Offer], number: Int) -> Order {
     2 => Order { ..sailing, key }
     else => {
       loads = Map.of(cargo[..rng.below(cargo.size + 1)], load => (copy load.id, spread(load.tons)))
-      Order { method: "PUT", path: "/ship/stowage", body: json.encode(StowagePlan { loads }), key }
+      Order { method: "PUT", path: "/ship/stowage", body: json.encode(StowageOrder { loads }), key }
     }
   }
 }

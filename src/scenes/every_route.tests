@@ -21,14 +21,14 @@ fn set_up_customer(name: Str) -> Customer {
   expect top_up(owner, 300).status() == 200
 
   offers = owner.get("/offers")
-  var plan = json.object()
+  var moves = json.object()
   for position in 0..2 {
     expect owner.post("/ship/cargo", acceptance(offers, position)).status() == 201
     load = "offers.{position}"
-    plan = plan.put(offers.text_at("{load}.id"), spread(offers.int_at("{load}.tons")))
+    moves = moves.put(offers.text_at("{load}.id"), spread(offers.int_at("{load}.tons")))
   }
 
-  expect owner.put("/ship/stowage", json.object().object("loads", plan).finish()).status() == 200
+  expect owner.put("/ship/stowage", json.object().object("loads", moves).finish()).status() == 200
   expect owner.post("/ship/cargo/{offers.text_at("offers.1.id")}/unload", "").status() == 200
   expect owner.get("/ship/survey?call=cinder_quay").status() == 200
   expect trial(owner, `{"fuel_tons":330}`).status() == 200
@@ -97,8 +97,8 @@ test "nobody else can tell what Ann carries, has unloaded or has earned" with sc
     }
 
     expect bo.post("/ship/cargo/{offers.text_at("offers.1.id")}/unload", "").status() == 200
-    plan = json.object().put(offers.text_at("offers.0.id"), spread(offers.int_at("offers.0.tons")))
-    expect bo.put("/ship/stowage", json.object().object("loads", plan).finish()).status() == 200
+    moves = json.object().put(offers.text_at("offers.0.id"), spread(offers.int_at("offers.0.tons")))
+    expect bo.put("/ship/stowage", json.object().object("loads", moves).finish()).status() == 200
     expect bo.put("/ship/ballast", `{"tanks":{"fore_peak":100}}`).status() == 200
     expect bo.put("/ship/fuel", `{"tons":320}`).status() == 200
     expect top_up(bo, 250).status() == 200
