@@ -26,8 +26,8 @@ pub data Plan {
 }
 
 // What a plan would come to. `ship` is as she'd lie once the work in port was done.
-// `fuel_bill` is for that work alone. There are `legs` only if the plan has calls.
-pub data Trial { ship: Ship, records: List<Unloading>, fuel_bill: Int, legs: List<Survey>? }
+// `port_fuel_bill` is for that work alone. There are `legs` only if the plan has calls.
+pub data Trial { ship: Ship, records: List<Unloading>, port_fuel_bill: Int, legs: List<Survey>? }
 
 // `offers` are those that are open to her player, before any of this work.
 pub fn Plan.try_on(self, take ship: Ship, offers: [Offer], now: Moment) -> Trial {
@@ -42,9 +42,9 @@ pub fn Plan.try_on(self, take ship: Ship, offers: [Offer], now: Moment) -> Trial
       and result.ship.status is not :at_sea(_)
       and identical(result.ship.lading.ballast, @ballast else (old ship).lading.ballast)
       and result.ship.lading.fuel == (@fuel_tons else (old ship).lading.fuel)
-      and result.fuel_bill
+      and result.port_fuel_bill
         == (result.ship.lading.fuel - (old ship).lading.fuel) * result.ship.port.fuel_price
-      and result.ship.fuel_bills == (old ship).fuel_bills + result.fuel_bill
+      and result.ship.fuel_bills == (old ship).fuel_bills + result.port_fuel_bill
   }
 
   claim if succeeds { result.ship.top_up == (old ship).top_up }
@@ -71,7 +71,7 @@ pub fn Plan.try_on(self, take ship: Ship, offers: [Offer], now: Moment) -> Trial
   if @fuel_tons is some(level) { ship.fill_fuel_to(level) }
   if @unreadable is some(fault) { fail fault }
   legs = @calls.map(route => ship.preview(route))
-  Trial { fuel_bill: ship.fuel_bills - earlier_bills, ship, records, legs }
+  Trial { port_fuel_bill: ship.fuel_bills - earlier_bills, ship, records, legs }
 }
 
 // The first leg that she'd be held for. Legs are numbered from 1.
@@ -89,7 +89,7 @@ pub fn Plan.carry_out(
   // With calls she sails, and what she then carries would be cleared for every leg.
   claim if succeeds and @calls is some(route) {
     result.0.status is :at_sea(_)
-      and survey.forecast(result.0.lading, result.0.top_up, result.0.port, route)
+      and survey.preview(result.0.lading, result.0.top_up, result.0.port, route)
         .all(leg => leg.is_clear())
   }
 

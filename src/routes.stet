@@ -26,7 +26,7 @@ pub fn add_routes(edit router: http.Router<Text>) {
   router.write("PUT /ship/stowage", restow)
   router.write("POST /ship/cargo/:id/unload", put_ashore)
   router.read("GET /ship/unloadings", list_unloadings)
-  router.read("GET /ship/survey", forecast)
+  router.read("GET /ship/survey", preview)
   router.write("POST /ship/sail", sail)
   router.with_errors(refusals.reply, group => {
     group.read("POST /ship/trial", try_plan)
@@ -106,8 +106,8 @@ fn list_unloadings(
 
 data WantedRoute is http.Query { call: Route }
 
-fn forecast(caller: SignedIn<Text>, request: Request, wanted: WantedRoute) -> views.ForecastView {
-  database.read(request, state => views.of_forecast(state.ship_of(caller).preview(wanted.call)))
+fn preview(caller: SignedIn<Text>, request: Request, wanted: WantedRoute) -> views.PreviewView {
+  database.read(request, state => views.of_preview(state.ship_of(caller).preview(wanted.call)))
 }
 
 data SailingOrder is Json { calls: Route }

@@ -303,7 +303,7 @@ fn not_aboard() -> error.Error {
 // The surveys that she'd get if she were ordered to sail this route now.
 pub fn Ship.preview(self, route: Route) -> List<Survey> {
   @check_in_port()
-  survey.forecast(@lading, @top_up, @port, route)
+  survey.preview(@lading, @top_up, @port, route)
 }
 
 // She puts to sea if the survey of the first leg is clear, and is otherwise held.

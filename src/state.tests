@@ -392,12 +392,12 @@ fn check_against_orders(draft: Draft, now: Moment) {
 
   trial = plan.try_on(anns_ship(state), state.open_offers("ann", now), now)
   expect trial.ship.lading == anns_ship(model).lading
-  expect trial.fuel_bill == anns_ship(model).fuel_bills
+  expect trial.port_fuel_bill == anns_ship(model).fuel_bills
   estimate = loading_plan.estimate(trial.ship.lading.cargo, trial.legs else [])
   expect now + 1h * estimate.hours == ended and estimate.freight == sailed.freight_earned
   expect estimate.fuel_burned == burned
   if draft.top_up is none { expect burned == trial.ship.lading.fuel - sailed.lading.fuel }
-  expect trial.fuel_bill + estimate.top_up_bill == sailed.fuel_bills
+  expect trial.port_fuel_bill + estimate.top_up_bill == sailed.fuel_bills
   expect estimate.undelivered == sailed.lading.cargo
 
   if sailed.status is :held(detention) {

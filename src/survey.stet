@@ -134,7 +134,7 @@ pub fn check_route(from: Port, route: Route) {
 
 // Surveys each leg as it will be when she gets there, up to the first one that she'd be held for.
 // `top_up` is the level of her standing order for fuel.
-pub fn forecast(aboard: Lading, top_up: Fuel, from: Port, route: Route) -> List<Survey> {
+pub fn preview(aboard: Lading, top_up: Fuel, from: Port, route: Route) -> List<Survey> {
   claim succeeds == is_route_from(from, route)
   claim if succeeds { 1 <= result.size <= route.size }
   claim if succeeds {

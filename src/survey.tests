@@ -84,9 +84,9 @@ test "she can be loaded to her load line, if the weight is toward her ends" {
   expect faults(of_leg(evenly, :saltwick, :cinder_quay)) == [[:bending], [:bending], []]
 }
 
-test "a forecast carries fuel and cargo from leg to leg, and stops where she'd be held" {
+test "a preview carries fuel and cargo from leg to leg, and stops where she'd be held" {
   aboard = laden(300, [(:upper_2, 500, :cinder_quay), (:upper_3, 300, :port_amber)])
-  legs = forecast(aboard, 0, :saltwick, [:cinder_quay, :old_meridian, :port_amber, :saltwick])
+  legs = preview(aboard, 0, :saltwick, [:cinder_quay, :old_meridian, :port_amber, :saltwick])
   expect legs.map(it => it.is_clear()) == [true, true, false]
   expect legs[1].conditions[0].figures == legs[0].conditions[2].figures
   expect legs[1].conditions[0].figures.displacement_tons == 3600 + 202 + 300
@@ -94,8 +94,8 @@ test "a forecast carries fuel and cargo from leg to leg, and stops where she'd b
 }
 
 test "a leg has to go somewhere" {
-  expect forecast(laden(300, []), 0, :saltwick, [:saltwick]) fails error.Error { status: 400, .. }
-  expect forecast(laden(300, []), 0, :saltwick, [:larkmouth, :larkmouth]) fails error.Error {
+  expect preview(laden(300, []), 0, :saltwick, [:saltwick]) fails error.Error { status: 400, .. }
+  expect preview(laden(300, []), 0, :saltwick, [:larkmouth, :larkmouth]) fails error.Error {
     status: 400,
     ..,
   }

@@ -208,10 +208,10 @@ fn occasion(condition: ConditionView) -> Text {
   }
 }
 
-pub data ForecastView is Json { cleared: Bool, legs: List<SurveyView> }
+pub data PreviewView is Json { cleared: Bool, legs: List<SurveyView> }
 
-pub fn of_forecast(legs: [Survey]) -> ForecastView {
-  ForecastView { cleared: legs.all(leg => leg.is_clear()), legs: legs.map(of_survey) }
+pub fn of_preview(legs: [Survey]) -> PreviewView {
+  PreviewView { cleared: legs.all(leg => leg.is_clear()), legs: legs.map(of_survey) }
 }
 
 pub data EstimateView is Json {
@@ -219,27 +219,27 @@ pub data EstimateView is Json {
   fuel_burned_tons: Int,
   freight: Int,
   undelivered: List<Text>,
-  fuel_bill: Int,
+  fuel_bill: Int,  // for all that the plan buys, in port and by her top-ups
 }
 
-fn of_estimate(estimate: Estimate, bill_in_port: Int) -> EstimateView {
+fn of_estimate(estimate: Estimate, port_fuel_bill: Int) -> EstimateView {
   EstimateView {
     hours: estimate.hours,
     fuel_burned_tons: estimate.fuel_burned,
     freight: estimate.freight,
     undelivered: estimate.undelivered.map(load => copy load.offer.id),
-    fuel_bill: bill_in_port + estimate.top_up_bill,
+    fuel_bill: port_fuel_bill + estimate.top_up_bill,
   }
 }
 
-pub data TrialView is Json { ship: ShipView, survey: ForecastView?, estimate: EstimateView? }
+pub data TrialView is Json { ship: ShipView, survey: PreviewView?, estimate: EstimateView? }
 
 pub fn of_trial(trial: Trial, now: Moment) -> TrialView {
   TrialView {
     ship: of_ship(trial.ship, now),
-    survey: trial.legs.map(legs => of_forecast(legs)),
+    survey: trial.legs.map(legs => of_preview(legs)),
     estimate: trial.legs.map(legs => {
-      of_estimate(loading_plan.estimate(trial.ship.lading.cargo, legs), trial.fuel_bill)
+      of_estimate(loading_plan.estimate(trial.ship.lading.cargo, legs), trial.port_fuel_bill)
     }),
   }
 }

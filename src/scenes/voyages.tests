@@ -8,7 +8,7 @@ import ./sample_plans { sailing_to, shuttle }
 
 // ## Previews
 
-test "a survey says in advance where she'd be held, and why" with scenarios {
+test "a preview says in advance where she'd be held, and why" with scenarios {
   with_server(() => {
     ann = captain("ann")
     expect ann.get("/ship/survey?call=cinder_quay").json_at("cleared") == "true"
@@ -32,9 +32,9 @@ test "a fault that lasts the whole leg is given as one reason" with scenarios {
   with_server(() => {
     ann = captain("ann")
     expect ann.put("/ship/ballast", `{"tanks":{"aft_peak":400}}`).status() == 200
-    forecast = ann.get("/ship/survey?call=cinder_quay")
-    expect forecast.text_at("legs.0.conditions.2.findings.0.limit") == "trim"
-    expect forecast.int_at("legs.0.reasons.size") == 1
+    preview = ann.get("/ship/survey?call=cinder_quay")
+    expect preview.text_at("legs.0.conditions.2.findings.0.limit") == "trim"
+    expect preview.int_at("legs.0.reasons.size") == 1
   })
 }
 
