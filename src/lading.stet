@@ -3,7 +3,7 @@ import error
 import ./chart { Port }
 import ./hull { CubicMetres, Fuel, Hold, Tank, Tons }
 import ./market { Offer }
-import ./proofs/drawings { stowed, water }
+import ./proofs/drawings { tons_in, water }
 import ./proofs/seaworthy
 import ./stability { Figures, Weights }
 
@@ -124,7 +124,7 @@ pub fn Lading.weights(self) -> Weights {
   }
 
   prove seaworthy.displacement(weights, 0)
-    == 3600 + Hold.all.sum(it => stowed(@cargo, it)) + Tank.all.sum(it => water(self, it))
+    == 3600 + Hold.all.sum(it => tons_in(@cargo, it)) + Tank.all.sum(it => water(self, it))
   weights
 }
 
@@ -137,11 +137,11 @@ spec fn has_weighed(weights: Weights, aboard: Lading, holds: [Hold], tanks: [Tan
     and has_weighed_section(weights, aboard, holds, tanks, 4)
     and has_weighed_section(weights, aboard, holds, tanks, 5)
     and weights.heeling_moment_tm
-      == holds.sum(it => stowed(aboard.cargo, it) * it.across_m)
+      == holds.sum(it => tons_in(aboard.cargo, it) * it.across_m)
         + tanks.sum(it => water(aboard, it) * it.across_m)
     and weights.height_moment_tcm
       == 3600 * 700
-        + holds.sum(it => stowed(aboard.cargo, it) * it.height_cm)
+        + holds.sum(it => tons_in(aboard.cargo, it) * it.height_cm)
         + tanks.sum(it => water(aboard, it) * it.height_cm)
     and weights.free_surface_tm == tanks.sum(it => drawings.slosh(aboard, it))
 }
@@ -155,19 +155,19 @@ spec fn has_weighed_section(
 ) -> Bool {
   weights.section_tons[section]
     == hull.light_tons[section]
-      + holds.sum(it => if it.section == section { stowed(aboard.cargo, it) } else { 0 })
+      + holds.sum(it => if it.section == section { tons_in(aboard.cargo, it) } else { 0 })
       + tanks.sum(it => if it.section == section { water(aboard, it) } else { 0 })
 }
 
 // Adding up the cargo hold by hold gives the same as adding it up load by load.
 proof fn holds_add_up(cargo: [Load]) {
-  claim Hold.all.sum(hold => stowed(cargo, hold)) == cargo.sum(load => Int(load.offer.tons))
+  claim Hold.all.sum(hold => tons_in(cargo, hold)) == cargo.sum(load => Int(load.offer.tons))
 
   if cargo.last() is some(last) {
     earlier = cargo[..cargo.size - 1]
     holds_add_up(earlier)
     prove every hold in Hold.all {
-      stowed(cargo, hold) == stowed(earlier, hold) + last.tons_in(hold)
+      tons_in(cargo, hold) == tons_in(earlier, hold) + last.tons_in(hold)
     }
   }
 }

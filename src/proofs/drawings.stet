@@ -4,7 +4,7 @@ import ../hull { Hold, Tank }
 import ../lading { Lading, Load }
 import ../stability { Weights }
 
-pub spec fn stowed(cargo: [Load], hold: Hold) -> Int {
+pub spec fn tons_in(cargo: [Load], hold: Hold) -> Int {
   cargo.sum(load => Int(load.stowage.get(hold) else 0))
 }
 
@@ -16,54 +16,54 @@ pub spec fn is_spread_along(weights: Weights, aboard: Lading) -> Bool {
   tons[0] == 1000 + water(aboard, :aft_peak)
     and tons[1]
       == 500
-        + stowed(cargo, :upper_4)
-        + stowed(cargo, :lower_4_port)
-        + stowed(cargo, :lower_4_starboard)
+        + tons_in(cargo, :upper_4)
+        + tons_in(cargo, :lower_4_port)
+        + tons_in(cargo, :lower_4_starboard)
         + water(aboard, :bottom_4_port)
         + water(aboard, :bottom_4_starboard)
     and tons[2]
       == 500
-        + stowed(cargo, :upper_3)
-        + stowed(cargo, :lower_3_port)
-        + stowed(cargo, :lower_3_starboard)
+        + tons_in(cargo, :upper_3)
+        + tons_in(cargo, :lower_3_port)
+        + tons_in(cargo, :lower_3_starboard)
         + water(aboard, :bottom_3_port)
         + water(aboard, :bottom_3_starboard)
     and tons[3]
       == 500
-        + stowed(cargo, :upper_2)
-        + stowed(cargo, :lower_2_port)
-        + stowed(cargo, :lower_2_starboard)
+        + tons_in(cargo, :upper_2)
+        + tons_in(cargo, :lower_2_port)
+        + tons_in(cargo, :lower_2_starboard)
         + water(aboard, :bottom_2_port)
         + water(aboard, :bottom_2_starboard)
     and tons[4]
       == 500
-        + stowed(cargo, :upper_1)
-        + stowed(cargo, :lower_1_port)
-        + stowed(cargo, :lower_1_starboard)
+        + tons_in(cargo, :upper_1)
+        + tons_in(cargo, :lower_1_port)
+        + tons_in(cargo, :lower_1_starboard)
         + water(aboard, :bottom_1_port)
         + water(aboard, :bottom_1_starboard)
     and tons[5] == 600 + water(aboard, :fore_peak)
 }
 
 spec fn upper(cargo: [Load]) -> Int {
-  stowed(cargo, :upper_1)
-    + stowed(cargo, :upper_2)
-    + stowed(cargo, :upper_3)
-    + stowed(cargo, :upper_4)
+  tons_in(cargo, :upper_1)
+    + tons_in(cargo, :upper_2)
+    + tons_in(cargo, :upper_3)
+    + tons_in(cargo, :upper_4)
 }
 
 spec fn lower_port(cargo: [Load]) -> Int {
-  stowed(cargo, :lower_1_port)
-    + stowed(cargo, :lower_2_port)
-    + stowed(cargo, :lower_3_port)
-    + stowed(cargo, :lower_4_port)
+  tons_in(cargo, :lower_1_port)
+    + tons_in(cargo, :lower_2_port)
+    + tons_in(cargo, :lower_3_port)
+    + tons_in(cargo, :lower_4_port)
 }
 
 spec fn lower_starboard(cargo: [Load]) -> Int {
-  stowed(cargo, :lower_1_starboard)
-    + stowed(cargo, :lower_2_starboard)
-    + stowed(cargo, :lower_3_starboard)
-    + stowed(cargo, :lower_4_starboard)
+  tons_in(cargo, :lower_1_starboard)
+    + tons_in(cargo, :lower_2_starboard)
+    + tons_in(cargo, :lower_3_starboard)
+    + tons_in(cargo, :lower_4_starboard)
 }
 
 spec fn bottom_port(aboard: Lading) -> Int {
