@@ -20,7 +20,7 @@ pub fn add_routes(edit router: http.Router<Text>) {
 
 // server/members limits the rate of joins and logins itself.
 fn join(_: Anyone<NoLimit>, request: Request) -> Response {
-  deadline = Clock.monotonic() + 10s
+  deadline = Clock.monotonic() + capacity.longest_join_wait
   loop {
     return members.sign_up_by_name(request, database) catch refusal {
       // A full disk has the same code as `max_members`, and another cause.

@@ -46,10 +46,8 @@ fn main() {
 
   store_options = saved_state.Options {
     members: members.Options { max_members: capacity.max_accounts() },
-
-    // Each key keeps its reply on the disk, and a reply is the whole ship.
-    idempotency_key_ttl: state.key_lifetime,
-    max_idempotency_keys_per_caller: 1000,  // src/refusals.stet tells players this number.
+    idempotency_key_ttl: capacity.key_lifetime,
+    max_idempotency_keys_per_caller: capacity.max_keys_per_player,
   }
 
   // Check the settings first, since opening the data may upgrade it, and that can't be undone.
@@ -62,7 +60,7 @@ fn main() {
         port,
         http_config,
         sign_in,
-        refusals.usual_reply,
+        refusals.reply_for_any_route,
         add_routes,
         store: database.upkeep(),
       )

@@ -28,7 +28,7 @@ pub fn add_routes(edit router: http.Router<Text>) {
   router.read("GET /ship/unloadings", list_unloadings)
   router.read("GET /ship/survey", preview)
   router.write("POST /ship/sail", sail)
-  router.with_errors(refusals.reply, group => {
+  router.with_errors(refusals.reply_for_plans, group => {
     group.read("POST /ship/trial", try_plan)
     group.write("POST /ship/plan", carry_out)
   })

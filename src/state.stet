@@ -9,6 +9,7 @@ import server/jobs
 import server/members
 import server/saved_state { Tx }
 import server/store
+import ./capacity
 import ./lading { Stowage, has_each_once }
 import ./loading_plan { Plan, Trial }
 import ./market { Offer }
@@ -32,8 +33,6 @@ data UnloadingIndexes { by_time: store.Index<(Text, Moment)> }
 UnloadingIndexes is store.Indexes<LoadKey, Unloading> {
   fn add_keys(edit self, key: LoadKey, unloading: Unloading) { @by_time.add((key.0, unloading.at)) }
 }
-
-pub const key_lifetime = 24h
 
 // A player, and the hash of an idempotency key, which may be too long for a table's key.
 type ReplyKey = (Text, [u8; 32])
@@ -303,7 +302,7 @@ spec fn has_recorded(now: State, was: State, player: Text, records: [Unloading])
 
 // A reply outlasts its key, so that it's still there for a retry at the last moment.
 pub fn State.keep_reply(edit self, tx: Tx, key: Str, take body: Text) {
-  reply = KeptReply { body, expires_at: tx.now + key_lifetime + 10m }
+  reply = KeptReply { body, expires_at: tx.now + capacity.key_lifetime + 10m }
   @replies.put((tx.user_id, sha256.sha256(key)), reply)
 }
 
