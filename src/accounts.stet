@@ -18,26 +18,39 @@ pub fn add_routes(edit router: http.Router<Text>) {
   })
 }
 
-// server/members limits the rate of joins and logins itself.
+// Tries to sign the caller up, and tries again while memory is short. server/members limits the
+// rate of joins and logins itself.
 fn join(_: Anyone<NoLimit>, request: Request) -> Response {
   deadline = Clock.monotonic() + capacity.longest_join_wait
   loop {
-    return members.sign_up_by_name(request, database) catch refusal {
-      // A full disk has the same code as `max_members`, and another cause.
-      if refusal.code == "full" and refusal.cause is :app { fail game_full() }
-
-      // The library hashes the password before it counts or saves. Unlike a login, a join has no
-      // memory set aside for that, and a flood of retry keys can take it all for a moment.
-      couldnt_hash = refusal.status == 503 and refusal.source is :app
-      if not couldnt_hash { fail refusal }
-      if is_full() { fail game_full() }
-      if not capacity.wait_for_memory(deadline) { fail refusal }
-      continue
+    return try_to_join(request) catch refusal {
+      if couldnt_hash(refusal) and capacity.wait_for_memory(deadline) { continue }
+      fail refusal
     }
   }
 }
 
-fn is_full() -> Bool {
+// The library checks the name and the password, hashes the password, and only then counts the
+// accounts as it saves the new one. That count is what keeps joins from racing past the limit. A
+// join that couldn't hash never gets that far, so it's counted here, or it would wait for memory in
+// a game that has no place for it.
+fn try_to_join(request: Request) -> Response {
+  members.sign_up_by_name(request, database) catch refusal {
+    is_full = is_over_max_members(refusal) or (couldnt_hash(refusal) and has_no_place_left())
+    fail if is_full { game_full() } else { refusal }
+  }
+}
+
+// A full disk has the same code, and another cause.
+fn is_over_max_members(refusal: error.Error) -> Bool {
+  refusal.code == "full" and refusal.cause is :app
+}
+
+// Unlike a login, a join has no memory set aside for its hash, and a flood of retry keys can take
+// it all for a moment.
+fn couldnt_hash(refusal: error.Error) -> Bool { refusal.status == 503 and refusal.source is :app }
+
+fn has_no_place_left() -> Bool {
   places = capacity.max_accounts()
   database.members().list(limit: places).items.size == places
 }
