@@ -8,42 +8,64 @@ import ./loading_plan { Acceptance, Plan }
 import ./refusals
 import ./survey { Route }
 
-const part_names = ["unload", "restow", "accept", "ballast", "fuel_tons", "calls"]
+// A plan's fields, in the order that they apply.
+table Part  | has_turn_per_load: Bool {
+  unload    | true
+  restow    | false
+  accept    | true
+  ballast   | false
+  fuel_tons | false
+  calls     | false
+}
+
+const part_names: List<Text> = Part.all.map(part => copy part.name)
+
+// What's read at one time: a whole part, or the load at `index` in it.
+data Turn { part: Part, index: Int?, value: Node }
 
 pub fn read(body: Str) -> Plan {
-  doc = json.parse_with(body, json.Options { allow_duplicates: true, from_request: true }) catch e {
-    fail bad_input(e)
+  var plan = Plan {}, has_work = false
+  for_each_turn(body, turn => {
+    add_to(edit plan, turn)
+    has_work = true
+  }) catch e {
+    refusal = match e {
+      json.Error(fault) => bad_value(fault)
+      error.Error(worded) => worded
+    }
+
+    // An order's body is judged before its ship is looked for, so only earlier work can come first.
+    if not has_work { fail refusal }
+    plan.unreadable = refusal
   }
 
+  plan
+}
+
+// Checks the body as a whole, and then goes through its parts until one is at fault.
+fn for_each_turn(body: Str, take_turn: fn(Turn) fails json.Error | error.Error) {
+  doc = json.parse_with(body, json.Options { allow_duplicates: true, from_request: true })
   sent = doc.root()
   check_fields(sent)
   if first_repeat(named_loads(sent)) is some(id) {
     fail refusals.for_loads([id], error.bad_request("It's named twice.", code: "named_twice"))
   }
 
-  var plan = Plan {}
-  read_parts(edit plan, sent) catch fault {
-    // An order's body is judged before its ship is looked for, so only earlier work can come first.
-    if not has_work(plan) { fail fault }
-    plan.unreadable = fault
+  for part in Part.all {
+    value = sent.get(part.name) else continue
+    if part.has_turn_per_load {
+      for index, load in value.items() { take_turn(Turn { part, index, value: load }) }
+    } else {
+      take_turn(Turn { part, index: none, value })
+    }
   }
-
-  plan
-}
-
-fn has_work(plan: Plan) -> Bool {
-  not plan.unload.is_empty()
-    or plan.restow is not none
-    or not plan.accept.is_empty()
-    or plan.ballast is not none
-    or plan.fuel_tons is not none
 }
 
 fn check_fields(sent: Node) {
-  fields = sent.entries() catch e { fail bad_input(e) }
-  sent.deny_unknown_names(part_names) catch e { fail bad_input(e) }
+  fields = sent.entries()
+  sent.deny_unknown_names(part_names) catch fault { fail unknown_field(fault) }
   if first_repeat(fields.map(field => copy field.name)) is some(name) {
-    fail bad_input(sent.at(name).error("appears twice"))
+    fail sent.at(name).error("appears twice")
   }
 }
 
@@ -68,49 +90,52 @@ fn first_repeat(names: [Text]) -> Text? {
   none
 }
 
-fn read_parts(edit plan: Plan, sent: Node) {
-  for item in items_of(sent, "unload") { plan.unload.push(decode<Text>(item)) }
-  if sent.get("restow") is some(part) { plan.restow = decode<Map<Text, Stowage>>(part) }
-  for item in items_of(sent, "accept") {
-    plan.accept.push(decode<Acceptance>(item) catch e {
-      fail if offer_in(item) is some(id) { refusals.for_loads([id], e) } else { e }
+fn add_to(edit plan: Plan, turn: Turn) {
+  match turn.part {
+    :unload => plan.unload.push(decode<Text>(turn))
+    :restow => plan.restow = decode<Map<Text, Stowage>>(turn)
+    :accept => plan.accept.push(decode<Acceptance>(turn) catch error.Error(e) {
+      fail if offer_in(turn.value) is some(id) { refusals.for_loads([id], e) } else { e }
     })
-  }
-
-  if sent.get("ballast") is some(part) { plan.ballast = decode<Ballast>(part) }
-  if sent.get("fuel_tons") is some(part) { plan.fuel_tons = decode<Fuel>(part) }
-  if sent.get("calls") is some(part) { plan.calls = decode<Route>(part) }
-}
-
-fn items_of(sent: Node, name: Str) -> json.Items {
-  part = sent.get(name) else return json.no_items
-  part.items() catch e { fail bad_input(e) }
-}
-
-// This is the reader that the library uses for an order's body. Node's own are stricter: they
-// refuse 310.0 for a whole number.
-fn decode<T: Json + Owned>(node: Node) -> T {
-  sent = node.raw() catch e { fail bad_input(e) }
-  json.decode_known<T>(sent.text(), :known, false, false) catch stop {
-    fail bad_input(within(node, stop.error))
+    :ballast => plan.ballast = decode<Ballast>(turn)
+    :fuel_tons => plan.fuel_tons = decode<Fuel>(turn)
+    :calls => plan.calls = decode<Route>(turn)
   }
 }
 
-// Gives a fault its path in the whole plan.
-fn within(node: Node, take fault: json.Error) -> json.Error {
-  dot = if fault.path.is_empty() or node.as_list() is not none { "" } else { "." }
-  fault.path = "{node.error("").path}{dot}{fault.path}"
-  fault
+// These are the reader and the settings that the library uses for an order's body, so a plan takes
+// just what the order would. Node's own readers are stricter: they refuse 310.0 for a whole number.
+fn decode<T: Json + Owned>(turn: Turn) -> T {
+  json.decode_known<T>(
+    turn.value.raw().text(),
+    mode: :known,  // so an unknown field is refused
+    accepts_quoted_numbers: false,
+    accepts_null_as_empty: false,
+  ) catch json.Stop(stop) {
+    fault = json.Error { ..stop.error, path: path_in_plan(turn, stop.error.path) }
+
+    // `unknown` is also true of an unknown case, such as a port, but that has the wrong form.
+    is_unknown_field = stop.unknown and not fault.has_wrong_form()
+    fail if is_unknown_field { unknown_field(fault) } else { bad_value(fault) }
+  }
 }
 
-// As the library refuses the body of any other route.
-fn bad_input(fault: json.Error) -> error.Error {
-  // Only its wording tells an unknown field from other faults.
-  refusal = if fault.reason == "isn't allowed here" {
-    error.bad_request("isn't a known field", code: "unknown_name")
-  } else {
-    error.bad_request(fault.reason_as_sentence(), code: "bad_request")
-  }
+// The reader sees only this turn's value, so the path that it gives a fault starts from there.
+fn path_in_plan(turn: Turn, inner: Str) -> Text {
+  outer = if turn.index is some(index) { "{turn.part}[{index}]" } else { "{turn.part}" }
 
-  fault.copy_path_to(refusal)
+  // A dot comes before a name, and not before an index, as in `calls[1]`. A load's ID may begin
+  // with a bracket too, so only the kind of value tells which of those `inner` begins with.
+  begins_with_name = not inner.is_empty() and turn.value.as_list() is none
+  if begins_with_name { "{outer}.{inner}" } else { "{outer}{inner}" }
+}
+
+// These two are worded as the library refuses the body of any other route.
+
+fn bad_value(fault: json.Error) -> error.Error {
+  fault.copy_path_to(error.bad_request(fault.reason_as_sentence(), code: "bad_request"))
+}
+
+fn unknown_field(fault: json.Error) -> error.Error {
+  fault.copy_path_to(error.bad_request("isn't a known field", code: "unknown_name"))
 }
