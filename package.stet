@@ -8,5 +8,5 @@ limits src/main.stet
   may edit ($DATA or data) including $MORE_DATA
   // Any other write would leave its reply to the library, which doesn't always keep it.
   only src/replies may use saved_state.Database.write
-  // The rules in src/state.stet are proved for every change.
+  // The rules in src/state/rules.stet are proved for every change.
   nobody may use saved_state.Tx.skip_proof
