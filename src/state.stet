@@ -1,6 +1,6 @@
 // The stored data, and the rules that every change to it follows. The tables are private, so a
 // route reaches only the rows of the player who called it.
-part state/rules, proofs/privacy, proofs/trials
+part state/rules, state/orders, state/plans, state/jobs, proofs/privacy, proofs/trials
 
 import error
 import sha256
@@ -82,10 +82,6 @@ fn State.open_offers(self, player: Str, now: Moment) -> List<Offer> {
     .filter(offer => not ship.lading.carries(offer.id) and not @unloadings.has((player, offer.id)))
 }
 
-pub fn State.trial_for(self, caller: SignedIn<Text>, plan: Plan, now: Moment) -> Trial {
-  plan.try_on(@ship_of(caller), @open_offers(caller.id, now), now)
-}
-
 // The latest come first.
 pub fn State.unloadings_of(
   self,
@@ -95,96 +91,6 @@ pub fn State.unloadings_of(
 ) -> store.Page<Unloading> {
   latest_first = @unloadings.all_by(it => it.by_time).under(caller.id).reversed()
   latest_first.page(cursor, limit, (_, unloading) => unloading)
-}
-
-pub fn State.launch(edit self, tx: Tx, take name: ShipName) -> Ship {
-  if @ships.has(tx.user_id) {
-    fail error.conflict("You already have a ship.", code: "has_ship")
-  }
-
-  ship = Ship(name)
-  @ships.insert(tx.user_id, ship)
-  ship
-}
-
-// Edits the ship of the player whose change this is, and returns her as she then is.
-pub fn State.command(edit self, tx: Tx, order: fn(edit Ship) fails error.Error) -> Ship {
-  var ship = @ships.get(tx.user_id) else fail no_ship()
-  order(edit ship)
-  @ships.put(tx.user_id, ship)
-  ship
-}
-
-pub fn State.accept(edit self, tx: Tx, offer_id: Str, stowage: Stowage) -> Ship {
-  // The load comes aboard on the terms of that offer at her port today, stowed as the player said.
-  claim if succeeds {
-    @ships.row(tx.user_id) == result
-      and result.lading.cargo.last() is some(load)
-      and load.offer.id == offer_id
-      and market.offers(result.port, tx.now).has(load.offer)
-      and load.stowage == stowage
-  }
-
-  offers = @open_offers(tx.user_id, tx.now)
-  offer = offers.first_where(it => it.id == offer_id) else fail market.no_offer()
-  @command(tx, ship => ship.accept(offer, stowage))
-}
-
-pub fn State.put_ashore(edit self, tx: Tx, id: Str) -> Ship {
-  var ship = @ships.get(tx.user_id) else fail no_ship()
-  @record(tx.user_id, [ship.put_ashore(id, tx.now)])
-  @ships.put(tx.user_id, ship)
-  ship
-}
-
-pub fn State.carry_out(edit self, tx: Tx, plan: Plan) -> Ship {
-  before = @ships.get(tx.user_id) else fail no_ship()
-  (ship, records) = plan.carry_out(before, @open_offers(tx.user_id, tx.now), tx.now)
-  @record(tx.user_id, records)
-  @ships.put(tx.user_id, ship)
-  ship
-}
-
-// Brings each ship into port when she's due, for as long as the server runs.
-pub fn add_arrivals(edit router: http.Router<Text>) {
-  database.background(edit router, operator => {
-    jobs.when_due(
-      database,
-      state => state.ships.times(it => it.arrives),
-      (state, tx, player) => {
-        tx.act_for(operator, player)
-        state.arrive(tx)
-      },
-    )
-  })
-}
-
-fn State.arrive(edit self, tx: Tx) {
-  var ship = @ships.get(tx.user_id) else panic("a ship that's due is there")
-  @record(tx.user_id, ship.arrive())
-  @ships.put(tx.user_id, ship)
-}
-
-fn State.record(edit self, player: Text, records: [Unloading]) {
-  claim identical(@ships, old @ships)
-  claim has_recorded(self, old self, player, records)
-
-  for record in records { @unloadings.insert((player, record.offer.id), record) }
-}
-
-// These records have been added for the player, and no other has changed.
-spec fn has_recorded(now: State, was: State, player: Text, records: [Unloading]) -> Bool {
-  (now.unloadings.sum_change(was.unloadings, record => record.tons())
-      == records.sum(it => it.tons()))
-    and now.unloadings.sum_change(was.unloadings, record => record.freight_paid())
-      == records.sum(it => it.freight_paid())
-    and (every record in records { now.unloadings.row((player, record.offer.id)) is not none })
-    and every key: LoadKey {
-      now.unloadings.row(key) == was.unloadings.row(key)
-        or (was.unloadings.row(key) is none and any record in records {
-          key == (player, record.offer.id) and now.unloadings.row(key) == record
-        })
-    }
 }
 
 // A reply outlasts its key, so that it's still there for a retry at the last moment.
@@ -218,24 +124,4 @@ fn State.expire_reply(edit self, tx: Tx, key: ReplyKey) {
   }
 
   @replies.remove(key)
-}
-
-// Deletes the rows of each player who has left. The library makes those changes as that player.
-pub fn add_removals(edit router: http.Router<Text>) {
-  database.background(edit router, operator => {
-    members.clean_up_removed(operator, database, (state, tx, id) => {
-      // A proof doesn't know whom the library calls this for.
-      if not has_left(tx) { panic("only a player who has left is cleaned up after") }
-      state.remove_member(edit tx, id)
-    })
-  })
-}
-
-// Returns whether there may be more to delete. A day's replies can be too large to hold at once.
-fn State.remove_member(edit self, edit tx: Tx, _member_id: Str) -> Bool {
-  // A new table won't compile until it's listed here.
-  State { ships: _, unloadings: _, replies: _ } = self
-  @ships.remove(tx.user_id)
-  _ = @unloadings.remove_range(:under(tx.user_id))
-  not @replies.remove_range(:under(tx.user_id), limit: 20).is_empty()
 }
