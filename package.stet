@@ -6,7 +6,7 @@ limits src/main.stet
   may read $BACKUP_SENT
   // `including` lets an operator link a subfolder to another disk, which they name in MORE_DATA.
   may edit ($DATA or data) including $MORE_DATA
-  // Any other write would leave its reply to the library, which doesn't always keep it.
-  only src/replies may use saved_state.Database.write
+  // A claim in src/main.stet narrows this to `state.save_order`.
+  only src/state may use saved_state.Database.write
   // The rules in src/state/rules.stet are proved for every change.
   nobody may use saved_state.Tx.skip_proof

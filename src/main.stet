@@ -20,6 +20,9 @@ import ./state { database }
 // A ship goes only with her player's account, and this is the only way that an account goes.
 claim never uses members.remove_account except [accounts.leave]
 
+// Any other write would leave its reply to the library, which doesn't always keep it.
+claim never uses saved_state.Database.write except [state.save_order]
+
 fn add_routes(edit router: http.Router<Text>) {
   accounts.add_routes(edit router)
   routes.add_routes(edit router)

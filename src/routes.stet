@@ -8,9 +8,8 @@ import ./lading { Ballast, Stowage }
 import ./loading_plan { Acceptance, NotCleared }
 import ./plan_reader
 import ./refusals
-import ./replies
 import ./ship { ShipName }
-import ./state { database }
+import ./state { database, save_order }
 import ./survey { Route }
 import ./views
 
@@ -37,7 +36,7 @@ pub fn add_routes(edit router: http.Router<Text>) {
 data NewShip is Json { name: ShipName }
 
 fn launch(caller: SignedIn<Text>, request: Request, new: NewShip) -> Response {
-  replies.write(request, caller, 201, (state, tx) => state.launch(tx, new.name))
+  save_order(request, caller, 201, (state, tx) => state.launch(tx, new.name))
 }
 
 fn show_ship(caller: SignedIn<Text>, request: Request) -> views.ShipView {
@@ -53,7 +52,7 @@ fn list_offers(caller: SignedIn<Text>, request: Request) -> views.OffersView {
 data BallastOrder is Json { tanks: Ballast }
 
 fn set_ballast(caller: SignedIn<Text>, request: Request, order: BallastOrder) -> Response {
-  replies.write(request, caller, 200, (state, tx) => {
+  save_order(request, caller, 200, (state, tx) => {
     state.command(tx, ship => ship.set_ballast(order.tanks))
   })
 }
@@ -61,19 +60,19 @@ fn set_ballast(caller: SignedIn<Text>, request: Request, order: BallastOrder) ->
 data FuelLevel is Json { tons: Fuel }
 
 fn fill_fuel(caller: SignedIn<Text>, request: Request, level: FuelLevel) -> Response {
-  replies.write(request, caller, 200, (state, tx) => {
+  save_order(request, caller, 200, (state, tx) => {
     state.command(tx, ship => ship.fill_fuel_to(level.tons))
   })
 }
 
 fn set_top_up(caller: SignedIn<Text>, request: Request, level: FuelLevel) -> Response {
-  replies.write(request, caller, 200, (state, tx) => {
+  save_order(request, caller, 200, (state, tx) => {
     state.command(tx, ship => ship.set_top_up(level.tons))
   })
 }
 
 fn accept(caller: SignedIn<Text>, request: Request, acceptance: Acceptance) -> Response {
-  replies.write(request, caller, 201, (state, tx) => {
+  save_order(request, caller, 201, (state, tx) => {
     state.accept(tx, acceptance.offer, acceptance.stowage)
   })
 }
@@ -81,13 +80,13 @@ fn accept(caller: SignedIn<Text>, request: Request, acceptance: Acceptance) -> R
 data StowageOrder is Json { loads: Map<Text, Stowage> }
 
 fn restow(caller: SignedIn<Text>, request: Request, order: StowageOrder) -> Response {
-  replies.write(request, caller, 200, (state, tx) => {
+  save_order(request, caller, 200, (state, tx) => {
     state.command(tx, ship => ship.restow(order.loads))
   })
 }
 
 fn put_ashore(caller: SignedIn<Text>, request: Request, id: Str) -> Response {
-  replies.write(request, caller, 200, (state, tx) => state.put_ashore(tx, id))
+  save_order(request, caller, 200, (state, tx) => state.put_ashore(tx, id))
 }
 
 type PageSize = Int where 1 <= it <= 200
@@ -114,7 +113,7 @@ data SailingOrder is Json { calls: Route }
 
 // Being held isn't an error: it's saved, and the reply has the survey.
 fn sail(caller: SignedIn<Text>, request: Request, order: SailingOrder) -> Response {
-  replies.write(request, caller, 200, (state, tx) => {
+  save_order(request, caller, 200, (state, tx) => {
     state.command(tx, ship => ship.sail(order.calls, tx.now))
   })
 }
@@ -127,7 +126,7 @@ fn try_plan(caller: SignedIn<Text>, request: Request, body: http.TextBody) -> vi
 
 fn carry_out(caller: SignedIn<Text>, request: Request, body: http.TextBody) -> Response {
   plan = plan_reader.read(body.text)
-  replies.write(request, caller, 200, (state, tx) => {
+  save_order(request, caller, 200, (state, tx) => {
     state.carry_out(tx, plan) catch NotCleared(held) { fail views.of_not_cleared(held) }
   })
 }

@@ -1,10 +1,17 @@
-// The stored data, and the rules that every change to it follows. The tables are private, so a
-// route reaches only the rows of the player who called it.
-part state/rules, state/orders, state/plans, state/jobs, proofs/privacy, proofs/trials
+// The stored data, and how a player's rows are read. The tables are private to this module and its
+// parts, so a route reaches only the rows of the player who called it.
+part state/rules
+part state/orders
+part state/plans
+part state/replies
+part state/jobs
+part proofs/privacy
+part proofs/trials
 
 import error
+import json
 import sha256
-import server/http { SignedIn }
+import server/http { Request, Response, SignedIn }
 import server/jobs
 import server/members
 import server/saved_state { Tx }
@@ -16,6 +23,7 @@ import ./market { Offer }
 import ./proofs/outcomes { outcome }
 import ./ship { Ship, ShipName, Unloading }
 import ./survey
+import ./views
 
 data ShipIndexes { arrives: store.Due }
 
@@ -34,21 +42,11 @@ UnloadingIndexes is store.Indexes<LoadKey, Unloading> {
   fn add_keys(edit self, key: LoadKey, unloading: Unloading) { @by_time.add((key.0, unloading.at)) }
 }
 
-// A player, and the hash of an idempotency key, which may be too long for a table's key.
-type ReplyKey = (Text, [u8; 32])
-
-data KeptReply { body: Text, expires_at: Moment }
-data ReplyIndexes { expires: store.Due }
-
-ReplyIndexes is store.Indexes<ReplyKey, KeptReply> {
-  fn add_keys(edit self, _key: ReplyKey, reply: KeptReply) { @expires.add(reply.expires_at) }
-}
-
 pub type State {
   ships: store.Table<Text, Ship, store.InMemory, ShipIndexes> = store.Table(),  // by player
   unloadings: store.Table<LoadKey, Unloading, store.InMemory, UnloadingIndexes> = store.Table(),
 
-  // With a table on disk, the library keeps its idempotency keys there too.
+  // With a table on disk, the library keeps its retry keys there too.
   replies: store.Table<ReplyKey, KeptReply, store.OnDisk, ReplyIndexes> = store.Table(),
 }
 
@@ -91,37 +89,4 @@ pub fn State.unloadings_of(
 ) -> store.Page<Unloading> {
   latest_first = @unloadings.all_by(it => it.by_time).under(caller.id).reversed()
   latest_first.page(cursor, limit, (_, unloading) => unloading)
-}
-
-// A reply outlasts its key, so that it's still there for a retry at the last moment.
-pub fn State.keep_reply(edit self, tx: Tx, key: Str, take body: Text) {
-  reply = KeptReply { body, expires_at: tx.now + capacity.key_lifetime + 10m }
-  @replies.put((tx.user_id, sha256.sha256(key)), reply)
-}
-
-pub fn State.reply_for(self, caller: SignedIn<Text>, key: Str) -> Text? {
-  @replies.get((caller.id, sha256.sha256(key)))?.body
-}
-
-// Removes each kept reply when it expires, for as long as the server runs.
-pub fn add_expiry(edit router: http.Router<Text>) {
-  database.background(edit router, operator => {
-    jobs.when_due(
-      database,
-      state => state.replies.times(it => it.expires),
-      (state, tx, key) => {
-        tx.act_for(operator, key.0)
-        state.expire_reply(tx, key)
-      },
-    )
-  })
-}
-
-fn State.expire_reply(edit self, tx: Tx, key: ReplyKey) {
-  // The rules keep this true, but their proof starts from any rows at all.
-  if not @ships.has(tx.user_id) and @unloadings.count_under(tx.user_id) > 0 {
-    panic("a player with no ship has no records")
-  }
-
-  @replies.remove(key)
 }
