@@ -16,9 +16,10 @@ pub fn add_arrivals(edit router: http.Router<Text>) {
 }
 
 fn State.arrive(edit self, tx: Tx) {
-  var ship = @ships.get(tx.user_id) else panic("a ship that's due is there")
-  @record(tx.user_id, ship.arrive())
-  @ships.put(tx.user_id, ship)
+  _ = @change_ship(tx, ship => {
+    records = ship.arrive()
+    (ship, records)
+  })
 }
 
 // Deletes the rows of each player who has left. The library makes those changes as that player.

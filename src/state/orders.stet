@@ -35,8 +35,23 @@ pub fn State.accept(edit self, tx: Tx, offer_id: Str, stowage: Stowage) -> Ship 
 }
 
 pub fn State.put_ashore(edit self, tx: Tx, id: Str) -> Ship {
-  var ship = @ships.get(tx.user_id) else fail no_ship()
-  @record(tx.user_id, [ship.put_ashore(id, tx.now)])
+  @change_ship(tx, ship => {
+    records: List<Unloading> = [ship.put_ashore(id, tx.now)]
+    prove records.sum(it => it.tons()) == records[0].tons()
+    prove records.sum(it => it.freight_paid()) == records[0].freight_paid()
+    (ship, records)
+  })
+}
+
+// Like `command`, for work that may take loads off her. It's handed the ship, and returns her with
+// the records of those loads, which are saved together.
+fn State.change_ship<E>(
+  edit self,
+  tx: Tx,
+  work: fn(take Ship) -> (Ship, List<Unloading>) fails E | error.Error,
+) -> Ship {
+  (ship, records) = work(@ships.get(tx.user_id) else fail no_ship())
+  @record(tx.user_id, records)
   @ships.put(tx.user_id, ship)
   ship
 }

@@ -6,9 +6,6 @@ pub fn State.trial_for(self, caller: SignedIn<Text>, plan: Plan, now: Moment) ->
 }
 
 pub fn State.carry_out(edit self, tx: Tx, plan: Plan) -> Ship {
-  before = @ships.get(tx.user_id) else fail no_ship()
-  (ship, records) = plan.carry_out(before, @open_offers(tx.user_id, tx.now), tx.now)
-  @record(tx.user_id, records)
-  @ships.put(tx.user_id, ship)
-  ship
+  offers = @open_offers(tx.user_id, tx.now)
+  @change_ship(tx, ship => plan.carry_out(ship, offers, tx.now))
 }
