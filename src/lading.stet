@@ -93,8 +93,6 @@ pub fn check_room(cargo: [Load]) {
 pub fn Lading.figures(self) -> Figures { stability.figures(@weights(), @fuel) }
 
 pub fn Lading.weights(self) -> Weights {
-  claim seaworthy.displacement(result, 0) >= 3600
-
   // No ton aboard is left out of the reckoning, or counted twice.
   claim seaworthy.displacement(result, 0)
     == 3600
@@ -106,6 +104,10 @@ pub fn Lading.weights(self) -> Weights {
   claim result.heeling_moment_tm == 4 * drawings.tons_to_starboard(self)
   claim result.height_moment_tcm == drawings.height_moment(self)
   claim result.free_surface_tm == Tank.all.sum(tank => drawings.slosh(self, tank))
+
+  // A stepping stone: it follows from the first, but `survey.never_overladen_or_lopsided` needs it
+  // said.
+  claim seaworthy.displacement(result, 0) >= 3600
 
   proof holds_add_up(@cargo)
   var weights = Weights.light_ship()

@@ -62,11 +62,10 @@ pub type Ship {
   claim every method except [arrive] { @port == old @port }
   claim every method except [set_ballast] { identical(@lading.ballast, old @lading.ballast) }
   claim every method except [fill_fuel_to, arrive] { @lading.fuel == old @lading.fuel }
-  claim every method except [fill_fuel_to, arrive] { @fuel_bills == old @fuel_bills }
   claim every method except [set_top_up] { @top_up == old @top_up }
 
   // Whatever she does, each ton of fuel that comes aboard is billed once, at the price where she
-  // is.
+  // is, and nothing else is billed.
   claim every method {
     taken = @lading.fuel - old @lading.fuel + 2 * chart.hours_between(old @port, @port)
     taken >= 0 and @fuel_bills == old @fuel_bills + taken * @port.fuel_price
@@ -112,7 +111,6 @@ pub fn Ship.set_ballast(edit self, take ballast: Ballast) {
 pub fn Ship.fill_fuel_to(edit self, level: Fuel) {
   claim succeeds == (old @status is not :at_sea(_) and level >= old @lading.fuel)
   claim if succeeds { identical(@lading, Lading { ..old @lading, fuel: level }) }
-  claim @fuel_bills == old @fuel_bills + (@lading.fuel - old @lading.fuel) * @port.fuel_price
   claim if fails { identical(self, old self) }
 
   @check_in_port()
@@ -409,7 +407,6 @@ pub fn Ship.arrive(edit self) -> List<Unloading> {
     @lading.fuel == if passage.onward.size > 0 and left < @top_up { Int(@top_up) } else { left }
   }
 
-  claim identical(@lading.ballast, old @lading.ballast)
   claim if old @status is :at_sea(passage) and passage.onward.first() is some(next) {
     follows_survey(@status, survey.of_leg(@lading, @port, next))
   }

@@ -135,8 +135,18 @@ pub fn check_route(from: Port, route: Route) {
 // Surveys each leg as it will be when she gets there, up to the first one that she'd be held for.
 // `top_up` is the level of her standing order for fuel.
 pub fn preview(aboard: Lading, top_up: Fuel, from: Port, route: Route) -> List<Survey> {
+  // A route is refused only for a leg that goes nowhere.
   claim succeeds == is_route_from(from, route)
+
+  // It goes on after each leg that's clear, and ends with the route or with one that isn't.
   claim if succeeds { 1 <= result.size <= route.size }
+  claim if succeeds {
+    every at in 0..result.size {
+      if at + 1 < route.size { result[at].is_clear() == (at + 1 < result.size) }
+    }
+  }
+
+  // Each survey is of that leg, with what she'd have aboard by then.
   claim if succeeds {
     every at in 0..result.size {
       result[at] == of_leg(
@@ -147,12 +157,8 @@ pub fn preview(aboard: Lading, top_up: Fuel, from: Port, route: Route) -> List<S
     }
   }
 
-  claim if succeeds {
-    every at in 0..result.size {
-      if at + 1 < route.size { result[at].is_clear() == (at + 1 < result.size) }
-    }
-  }
-
+  // Two stepping stones: they follow from that, but `voyages.voyage_follows_estimate` needs them
+  // said.
   claim if succeeds {
     every at, leg in result {
       leg.from == port_after(from, route, at) and leg.to == route[at]
@@ -164,8 +170,6 @@ pub fn preview(aboard: Lading, top_up: Fuel, from: Port, route: Route) -> List<S
       starts_with_fuel(leg, aboard_after(aboard, top_up, from, route, at).fuel)
     }
   }
-
-  claim if succeeds and result.all(leg => leg.is_clear()) { result.size == route.size }
 
   check_route(from, route)
   var surveys = List<Survey>(), left_aboard = aboard, port = from
