@@ -93,6 +93,11 @@ pub fn Plan.carry_out(
         .all(leg => leg.is_clear())
   }
 
+  // A stepping stone: the store's rule about going to sea needs it said of her first leg.
+  claim if succeeds and result.0.status is :at_sea(passage) {
+    survey.of_leg(result.0.lading, result.0.port, passage.to).is_clear()
+  }
+
   var trial = @try_on(ship, offers, now)
   if trial.legs is some(legs) and legs.find_where(leg => not leg.is_clear()) is some(at) {
     fail NotCleared { number: at + 1, leg: legs[at] }
