@@ -30,10 +30,10 @@ fn join(_: Anyone<NoLimit>, request: Request) -> Response {
   }
 }
 
-// The library checks the name and the password, hashes the password, and only then counts the
-// accounts as it saves the new one. That count is what keeps joins from racing past the limit. A
-// join that couldn't hash never gets that far, so it's counted here, or it would wait for memory in
-// a game that has no place for it.
+// A full game is found in two ways. The library counts the accounts as it saves the new one, so
+// that joins can't race past the limit. But it hashes the password first, and a join that couldn't
+// hash never gets that far. They're then counted here, or it would wait for a place that isn't
+// there.
 fn try_to_join(request: Request) -> Response {
   members.sign_up_by_name(request, database) catch refusal {
     is_full = is_over_max_members(refusal) or (couldnt_hash(refusal) and has_no_place_left())
