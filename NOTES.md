@@ -43,8 +43,8 @@
 
 ### Voyages and surveys
 - She needs no reserve of fuel, and may arrive with none.
-- Each leg is cleared at the port where it starts. Ordered to sail with a bad third leg, or with
-  fuel for only two, she sails two and is held.
+- Each leg is cleared only as she starts it. Ordered to sail with a bad third leg, or with fuel for
+  only two, she sails two and is held.
 - Work in port takes no time, and she starts her next leg the moment that she arrives. If the server
   was down, she arrives as of when she was due.
 - A voyage can't be changed at sea, where she also gets no offers and no previews.
@@ -53,7 +53,6 @@
 - A survey's `reasons` give each fault once, at the first stage that has it. A limit that's broken
   the other way, or another port's depth, is another fault. If she hasn't the fuel to arrive, only
   her departure is surveyed.
-- The bending limit applies to the readings at every metre, and not between them.
 - Figures are rounded toward danger. A list of over 30°, or any with no positive GM, is shown as
   null: she would roll over.
 - Cargo and ballast act at the middle of their space, however full it is. Fuel tanks always count
