@@ -7,11 +7,11 @@ import sha256
 import unix
 import web
 import ./helpers/built { start }
+import ./helpers/calls { sailing_to, shuttle }
 import ./helpers/players {
   Order, Ship, acceptance, captain, expect_status, open_offers, send, unloading,
 }
 
-data SailingOrder is Json { calls: List<Text> }
 data Estimate is Json { hours: Int, fuel_bill: Int }
 data Trial is Json { estimate: Estimate }
 
@@ -74,9 +74,7 @@ fn main() {
 
   send_largest_plans(api)
   tons = handle_every_offer(api)
-  longest_route =
-    List.filled_by(20, leg => if leg % 2 == 0 { Text("cinder_quay") } else { Text("saltwick") })
-  order = json.encode(SailingOrder { calls: longest_route })
+  order = sailing_to(shuttle(20))
 
   // She'd buy 98 t at each call but the last: ten times at Cinder Quay, and nine at Saltwick.
   _ = expect_status(api, Order { method: "PUT", path: "/ship/top-up", body: `{"tons":300}` }, 200)

@@ -5,7 +5,7 @@ import ./helpers {
   acceptance, captain, fault_of, fuel_log, give_every_order, load_for_cinder_quay, log_in, sign_up,
   top_up, with_server,
 }
-import ./sample_plans { sailing_to, shuttle }
+import /test/helpers/calls { sailing_to, shuttle }
 
 // ## Joining
 

@@ -1,5 +1,4 @@
 // Loading plans that several scenes send, for the first day's offers at Saltwick.
-import json
 
 // These parts move load 2 to where load 4 is, and take load 12 in its place.
 pub const shuffle = `"restow":{"#2":{"lower_1_starboard":480}},`
@@ -19,11 +18,3 @@ pub const too_deep_plan = `{"accept":[`
   + `{"offer":"#6","stowage":{"upper_2":390}},`
   + `{"offer":"#11","stowage":{"upper_1":1200,"upper_4":770}}],`
   + `"calls":["larkmouth","tern_shoals"]}`
-
-// This many calls, at Cinder Quay and Saltwick in turn.
-pub fn shuttle(calls: Int) -> List<Text> {
-  List.filled_by(calls, at => if at % 2 == 0 { Text("cinder_quay") } else { Text("saltwick") })
-}
-
-// It's both a plan and an order to sail.
-pub fn sailing_to(calls: List<Text>) -> Text { json.object().put("calls", calls).finish() }

@@ -4,7 +4,7 @@ import server/scenarios { day, kill, start, wait }
 import ./helpers {
   captain, carry_out, fault_of, load_for_cinder_quay, refusal_of, trial, with_server,
 }
-import ./sample_plans { sailing_to, shuttle }
+import /test/helpers/calls { sailing_to, shuttle }
 
 // ## Previews
 
